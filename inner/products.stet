@@ -1,0 +1,78 @@
+// Large products of small numbers.
+
+import big { Nat }
+
+// Multiplies factors in pairs of about the same size, which is far faster than one at a time.
+pub fn product(factors: [Nat]) -> Nat {
+  max_depth 64
+
+  if factors.is_empty() { return Nat.from_u64(1) }
+  if factors.size == 1 { return factors[0] }
+  half = factors.size / 2
+  product(factors[..half]).mul(product(factors[half..]))
+}
+
+// A product of small numbers and of factorials, which may be divided by others. It's kept as
+// exponents, so that whatever cancels is never multiplied out.
+pub type Factored { numbers: Map<Int, Int> = Map(), factorials: Map<Int, Int> = Map() }
+
+pub data Fraction { numerator: Nat, denominator: Nat }
+
+// Multiplies by `number` to the power `exponent`.
+pub fn Factored.scale(edit self, number: Size, exponent: Int) {
+  require number >= 1
+
+  if number > 1 { @numbers.get_or_insert(number, 0) += exponent }
+}
+
+// Multiplies by the number of ways to put things in a row, with `copies[i]` of kind i.
+pub fn Factored.scale_by_orders(edit self, copies: [Int]) {
+  if copies.size <= 1 { return }
+  @factorials.get_or_insert(copies.sum(), 0) += 1
+  for count in copies { @factorials.get_or_insert(count, 0) -= 1 }
+}
+
+// Returns the value in its lowest terms.
+pub fn Factored.value(self) -> Fraction {
+  exponents = @prime_exponents()
+  Fraction { numerator: powers(exponents, 1), denominator: powers(exponents, -1) }
+}
+
+// Returns each prime's exponent at that prime's position, and 0 at any other.
+fn Factored.prime_exponents(self) -> List<Int> {
+  largest = (@numbers.keys() + @factorials.keys()).max() else 1
+  var exponents = List.filled(largest + 1, 0), factorials_above = 0
+  for number in reverse 2..=largest {
+    factorials_above += @factorials.get(number) else 0
+    exponents[number] = factorials_above
+  }
+
+  for number, exponent in @numbers { exponents[number] += exponent }
+
+  // Each number that isn't prime hands its exponent down to two of its factors.
+  var divisors = List.filled(largest + 1, u32(0))
+  for divisor in 2..=largest.isqrt() {
+    if divisors[divisor] != 0 { continue }
+    for multiple in divisor * divisor..=largest by divisor { divisors[multiple] = u32(divisor) }
+  }
+
+  for number in reverse 2..=largest {
+    divisor = divisors[number]
+    if divisor == 0 { continue }
+    exponent = replace(edit exponents[number], 0)
+    exponents[divisor] += exponent
+    exponents[number / divisor] += exponent
+  }
+
+  exponents
+}
+
+// Multiplies out the powers whose exponents have this sign.
+fn powers(exponents: [Int], sign: Int) -> Nat {
+  var factors = List<Nat>()
+  for base, exponent in exponents {
+    if exponent.sign() == sign { factors.push(Nat.from_u64(u64(base)).pow(exponent.abs())) }
+  }
+
+  product(factors)
+}

@@ -1,0 +1,29 @@
+type Small = Int where 1 <= it <= 40
+type Few = List<Small> where it.size <= 6
+
+fn factorial(n: Int) -> Nat {
+  var total = Nat.from_u64(1)
+  for factor in 1..=n { total = total.mul(Nat.from_u64(u64(factor))) }
+  total
+}
+
+test "the letters of mississippi have 34,650 orders" {
+  var orders = Factored {}
+  orders.scale_by_orders([1, 4, 4, 2])
+  expect orders.value() == Fraction { numerator: Nat.from_u64(34_650), denominator: product([]) }
+}
+
+test "a factored value is the plain fraction, in its lowest terms" (copies: Few, divisors: Few) {
+  var factored = Factored {}, denominator = Nat.from_u64(1)
+  factored.scale_by_orders(copies.map(count => Int(count)))
+  for count in copies { denominator = denominator.mul(factorial(count)) }
+  for divisor in divisors {
+    factored.scale(divisor, -1)
+    denominator = denominator.mul(Nat.from_u64(u64(divisor)))
+  }
+
+  value = factored.value()
+  numerator = factorial(copies.sum(count => Int(count)))
+  expect value.numerator.mul(denominator) == numerator.mul(value.denominator)
+  expect value.numerator.gcd(value.denominator) == Nat.from_u64(1)
+}
