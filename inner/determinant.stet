@@ -1,0 +1,150 @@
+// The exact determinant of a sparse matrix, for counting trees.
+//
+// It's found modulo one prime after another, so that the elimination needs no large numbers. The
+// order of elimination is planned once: first the rows that fill in the fewest zeros, and then the
+// dense core that's left.
+
+import big { Nat }
+import ./modular { Modulus }
+import ./products
+
+// A row has `diagonal` on the diagonal, and minus each link's weight in that link's column.
+pub data Row { diagonal: u32, links: List<Link> }
+pub data Link { column: u32, weight: u32 }
+
+// The rows have to be those of a graph's Laplacian, less a root that every node can reach. Then no
+// pivot is zero in any order, and the product of the diagonal is a bound on the answer.
+pub fn of(rows: [Row]) -> Nat {
+  plan = Plan.of(rows)
+  bound = products.product(rows.map(row => Nat.from_u64(row.diagonal)))
+  modular.reconstruct(bound, prime => plan.run(rows, prime))
+}
+
+type Plan {
+  pivots: List<Pivot>,
+  core: List<u32>,
+  // For each row, the pivots that are subtracted from it, in order.
+  subtracted: List<List<u32>>,
+}
+
+// A row that's eliminated while it's sparse, and the other columns where it may not be 0 by then.
+type Pivot { row: u32, columns: List<u32> }
+
+// The entries that may not be 0, apart from the diagonal, by row and by column.
+type Pattern { columns_in: List<Set<u32>>, rows_in: List<Set<u32>> }
+
+// A step of sparse elimination takes about as long as this many steps of the dense one.
+const sparse_step_cost = 32
+
+fn Plan.of(rows: [Row]) -> Plan {
+  var pattern = Pattern.of(rows), is_eliminated = List.filled(rows.size, false)
+  var pivots = List<Pivot>(), subtracted = List.filled(rows.size, List<u32>())
+  var queue = Heap.of(List.filled_by(rows.size, at => (pattern.cost(at), u32(at))), (a, b) => a < b)
+  while queue.pop((a, b) => a < b) is some((cost, row)) {
+    // A row is queued again whenever its cost changes, so this entry may be stale.
+    if is_eliminated[row] or cost != pattern.cost(row) { continue }
+    remaining = rows.size - pivots.size
+    if cost > remaining * remaining / sparse_step_cost { break }
+
+    (users, columns) = pattern.eliminate(row)
+    for user in users { subtracted[user].push(u32(pivots.size)) }
+    for other in users + columns { queue.push((pattern.cost(other), other), (a, b) => a < b) }
+    pivots.push(Pivot { row, columns })
+    is_eliminated[row] = true
+  }
+
+  core = List.filled_by(rows.size, row => u32(row)).filter(row => not is_eliminated[row])
+  Plan { pivots, core, subtracted }
+}
+
+fn Pattern.of(rows: [Row]) -> Pattern {
+  empty = List.filled(rows.size, Set<u32>())
+  var pattern = Pattern { columns_in: empty, rows_in: empty }
+  for at, row in rows {
+    for link in row.links { pattern.add(u32(at), link.column) }
+  }
+
+  pattern
+}
+
+fn Pattern.add(edit self, row: u32, column: u32) {
+  if row != column and @columns_in[row].add(column) { @rows_in[column].add(row) }
+}
+
+// Returns how many entries would change if this row were eliminated next.
+fn Pattern.cost(self, row: Size) -> Int { @columns_in[row].size * @rows_in[row].size }
+
+// Removes a row and its column. Returns the rows that it's subtracted from, and its own columns.
+fn Pattern.eliminate(edit self, row: u32) -> (List<u32>, List<u32>) {
+  users = replace(edit @rows_in[row], Set()).into_list()
+  columns = replace(edit @columns_in[row], Set()).into_list()
+  for column in columns { @rows_in[column].swap_remove(row) }
+  for user in users {
+    @columns_in[user].swap_remove(row)
+    for column in columns { @add(user, column) }
+  }
+
+  (users, columns)
+}
+
+// Returns the determinant modulo a prime, or none if the prime happens to divide a pivot.
+fn Plan.run(self, rows: [Row], prime: Modulus) -> u64? {
+  // `scaled` has each pivot's row so far, divided by its diagonal. `work` is zero between rows.
+  var scaled = List<List<u32>>(), work = List.filled(rows.size, u64(0)), value: u64 = 1
+  for pivot in @pivots {
+    @reduce(rows, pivot.row, scaled, prime, edit work)
+    diagonal = replace(edit work[pivot.row], 0)
+    scale = try modular.inverse(diagonal, prime)
+    scaled.push(pivot.columns.map(column => u32(replace(edit work[column], 0) * scale % prime)))
+    value = value * diagonal % prime
+  }
+
+  var core = List<u32>()
+  for row in @core {
+    @reduce(rows, row, scaled, prime, edit work)
+    for column in @core { core.push(u32(replace(edit work[column], 0))) }
+  }
+
+  value * (try of_dense(core, @core.size, prime)) % prime
+}
+
+// Writes a row in `work`, and subtracts the pivots from it.
+fn Plan.reduce(self, rows: [Row], row: u32, scaled: [List<u32>], prime: Modulus, edit work: [u64]) {
+  work[row] = u64(rows[row].diagonal) % prime
+  for link in rows[row].links {
+    work[link.column] = (work[link.column] + prime - u64(link.weight) % prime) % prime
+  }
+
+  for step in @subtracted[row] {
+    factor = prime - replace(edit work[@pivots[step].row], 0)
+    values = scaled[step]
+    for at, column in @pivots[step].columns {
+      work[column] = (work[column] + factor * u64(values[at])) % prime
+    }
+  }
+}
+
+// Factors a matrix into L and U, a row at a time. U is kept by columns, so that each entry is one
+// dot product of two runs of memory.
+fn of_dense(matrix: [u32], size: Size, prime: Modulus) -> u64? {
+  var lower = List.filled(size, u32(0)), upper = List.filled_by(size, _ => List<u32>())
+  var scales = List<u64>(), value: u64 = 1
+  for row in 0..size {
+    for column in 0..size {
+      known = min(row, column)
+      taken = modular.dot(lower[..known], upper[column][..known], prime)
+      entry = (u64(matrix[row * size + column]) + prime - taken) % prime
+      if column < row {
+        lower[column] = u32(entry * scales[column] % prime)
+      } else {
+        upper[column].push(u32(entry))
+      }
+    }
+
+    diagonal = u64(upper[row][row])
+    scales.push(try modular.inverse(diagonal, prime))
+    value = value * diagonal % prime
+  }
+
+  value
+}
