@@ -7,6 +7,7 @@
 
 pub module
 
+import big { Nat }
 import random
 import ./inner/labels
 import ./inner/overlaps { Overlaps }
@@ -59,6 +60,12 @@ fn line_routes(symbols: [u32], length: Int) -> Routes? {
 
 // Returns true if no other sequence qualifies, in which case a draw fails.
 pub fn Shuffler.has_only_original(self) -> Bool { @routes is none }
+
+// Counts the different sequences that qualify, including the original. This can take far longer
+// than a draw: README.md has some times.
+pub fn Shuffler.count(self) -> Nat {
+  if @routes is some(routes) { routes.count() } else { Nat.from_u64(1) }
+}
 
 // Draws one of the sequences that qualify, each as likely as any other. The original is among them.
 pub fn Shuffler.draw(self, edit rng: random.Rng) -> List<T> fails OnlyOriginal {

@@ -3,20 +3,31 @@
 import big { Nat }
 
 // Multiplies factors in pairs of about the same size, which is far faster than one at a time.
-pub fn product(factors: [Nat]) -> Nat {
-  max_depth 64
+pub fn product(take factors: List<Nat>) -> Nat {
+  var level = take factors
+  while level.size > 1 {
+    decreases level.size
 
-  if factors.is_empty() { return Nat.from_u64(1) }
-  if factors.size == 1 { return factors[0] }
-  half = factors.size / 2
-  product(factors[..half]).mul(product(factors[half..]))
+    level = level.chunks(2).map(pair => if pair.size == 2 { pair[0].mul(pair[1]) } else { pair[0] })
+  }
+
+  level.pop() else Nat.from_u64(1)
 }
 
 // A product of small numbers and of factorials, which may be divided by others. It's kept as
 // exponents, so that whatever cancels is never multiplied out.
-pub type Factored { numbers: Map<Int, Int> = Map(), factorials: Map<Int, Int> = Map() }
+pub type Factored { numbers: Map<Int, Int>, factorials: Map<Int, Int> }
 
 pub data Fraction { numerator: Nat, denominator: Nat }
+
+// Returns the product with a number, which the caller knows to be whole.
+pub fn Fraction.times(self, number: Nat) -> Nat {
+  division = number.div_rem(@denominator) else panic("a denominator is never 0")
+  if not division.remainder.is_zero() { panic("the product is a whole number") }
+  division.quotient.mul(@numerator)
+}
+
+pub fn Factored.one() -> Factored { Factored { numbers: Map(), factorials: Map() } }
 
 // Multiplies by `number` to the power `exponent`.
 pub fn Factored.scale(edit self, number: Size, exponent: Int) {

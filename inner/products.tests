@@ -8,13 +8,13 @@ fn factorial(n: Int) -> Nat {
 }
 
 test "the letters of mississippi have 34,650 orders" {
-  var orders = Factored {}
+  var orders = Factored.one()
   orders.scale_by_orders([1, 4, 4, 2])
   expect orders.value() == Fraction { numerator: Nat.from_u64(34_650), denominator: product([]) }
 }
 
 test "a factored value is the plain fraction, in its lowest terms" (copies: Few, divisors: Few) {
-  var factored = Factored {}, denominator = Nat.from_u64(1)
+  var factored = Factored.one(), denominator = Nat.from_u64(1)
   factored.scale_by_orders(copies.map(count => Int(count)))
   for count in copies { denominator = denominator.mul(factorial(count)) }
   for divisor in divisors {

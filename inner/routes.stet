@@ -1,8 +1,11 @@
 // The routes that use each copy of each edge once. One is settled by a tree of last exits and an
 // order for each node's other exits, and any such tree and orders make a route (the BEST theorem).
 
+import big { Nat }
 import ./last_exits { LastExits }
 import ./overlaps { Overlaps }
+import ./products { Factored }
+import ./trees
 
 pub type Routes { overlaps: Overlaps, last_exits: LastExits }
 
@@ -29,6 +32,18 @@ fn Routes.has_choice_at(self, node: Size) -> Bool {
   // With two kinds of exit, there's no choice only if one is kept for last and occurs just once.
   [last] = @last_exits.candidates(@overlaps, node) else return true
   last.copies > 1
+}
+
+// Counts the routes: all the ways to order each node's exits, times the chance that the last ones
+// form a tree.
+pub fn Routes.count(self) -> Nat {
+  var per_tree = Factored.one()
+  for node in 0..@overlaps.node_count() {
+    per_tree.scale_by_orders(@overlaps.exits(node).map(edge => Int(edge.copies)))
+    if node != @overlaps.end { per_tree.scale(@overlaps.departures(node), -1) }
+  }
+
+  per_tree.value().times(trees.count(@overlaps, @last_exits))
 }
 
 // Draws a route, each as likely as any other, and returns the first symbol of each of its edges.

@@ -1,3 +1,4 @@
+import big { Nat }
 import fragments { OnlyOriginal, Shuffler }
 import random
 import ./chances
@@ -19,6 +20,35 @@ test "a short word is refused exactly when nothing else qualifies, and else keep
       }
     }
   }
+}
+
+test "the count of a short word is the number of words that qualify" {
+  (alphabet, size, length) =
+    each(("abc", 6, 1), ("abcd", 6, 2), ("abc", 8, 2), ("ab", 12, 3), ("ab", 12, 4))
+  for group in model.groups(alphabet, size, length) {
+    expect Shuffler<u8>.new(group[0], length).count() == Nat.from_u64(u64(group.size))
+  }
+}
+
+// Returns a word in which each fragment of `length` symbols occurs once, by Martin's rule.
+fn de_bruijn_word(symbols: u8, length: Size) -> List<u8> {
+  var word = List.filled(length, u8(0)), seen = Set.of([word]), symbol = symbols
+  while symbol > 0 {
+    symbol -= 1
+    if seen.add(concat([word.last_items(length - 1), [symbol]])) {
+      word.push(symbol)
+      symbol = symbols
+    }
+  }
+
+  word
+}
+
+test "a de Bruijn word has as many shuffles as the known formula says" {
+  // There are (s!)^(s^(k-1)) / s^k such rings, and s places to cut each at a given node.
+  expect Shuffler<u8>.new(de_bruijn_word(2, 9), 9).count() == Nat.from_u64(2).pow(256 - 8)
+  expect Shuffler<u8>.new(de_bruijn_word(4, 4), 4).count().mul(Nat.from_u64(64))
+    == Nat.from_u64(24).pow(64)
 }
 
 test "every shuffle of a short word is equally likely" {
