@@ -10,8 +10,7 @@ pub module
 import big { Nat }
 import random
 import ./inner/labels
-import ./inner/overlaps { Overlaps }
-import ./inner/routes { Routes }
+import ./inner/line { Line }
 
 // The most symbols that a sequence can have, which is the most edges that a graph can.
 pub const max_symbols = 1 << 30
@@ -34,38 +33,31 @@ OnlyOriginal is Shown {
   fn text(self) -> Text { "the original is the only sequence with these fragments" }
 }
 
-// A sequence that's ready to be shuffled any number of times.
-pub type Shuffler<T: Key + Copy + Owned> {
-  alphabet: List<T>,
-  // The original, as positions in the alphabet.
-  labels: List<u32>,
-  // This is none if the original is the only route.
-  routes: Routes?,
-}
+// A sequence that's ready to be shuffled any number of times. Inside it, each symbol is its
+// position in the alphabet.
+pub type Shuffler<T: Key + Copy + Owned> { alphabet: List<T>, line: Line }
 
 // Prepares to shuffle `symbols`, keeping the count of every fragment of up to `length` symbols.
-pub fn Shuffler.new(symbols: [T], length: Int) -> Shuffler<T> fails InvalidInput {
+//
+// Each of `separators` stays wherever it occurs, and each stretch between them keeps its own
+// fragments.
+pub fn Shuffler.new(symbols: [T], length: Int, separators: [T] = []) -> Shuffler<T>
+    fails InvalidInput {
   if length < 1 { fail :length_below_one(length) }
   if symbols.size > max_symbols { fail :too_many_symbols(symbols.size) }
 
   (labeled, alphabet) = labels.of_symbols(symbols)
-  Shuffler { alphabet, routes: line_routes(labeled.at, length), labels: labeled.at }
-}
-
-fn line_routes(symbols: [u32], length: Int) -> Routes? {
-  if length >= symbols.size { return none }
-  routes = Routes.through(Overlaps.of_line(symbols, length))
-  if routes.has_several() { routes } else { none }
+  fixed = Set.of(separators)
+  line = Line.new(labeled.at, length, alphabet.map(symbol => fixed.has(symbol)))
+  Shuffler { alphabet, line }
 }
 
 // Returns true if no other sequence qualifies, in which case a draw fails.
-pub fn Shuffler.has_only_original(self) -> Bool { @routes is none }
+pub fn Shuffler.has_only_original(self) -> Bool { not @line.has_several() }
 
 // Counts the different sequences that qualify, including the original. This can take far longer
 // than a draw: README.md has some times.
-pub fn Shuffler.count(self) -> Nat {
-  if @routes is some(routes) { routes.count() } else { Nat.from_u64(1) }
-}
+pub fn Shuffler.count(self) -> Nat { @line.count() }
 
 // Draws one of the sequences that qualify, each as likely as any other. The original is among them.
 pub fn Shuffler.draw(self, edit rng: random.Rng) -> List<T> fails OnlyOriginal {
@@ -77,13 +69,8 @@ pub fn Shuffler.draw(self, edit rng: random.Rng) -> List<T> fails OnlyOriginal {
 // zeros, may keep a draw from ending. If `below` fails, the draw fails in the same way.
 pub fn Shuffler.draw_with<T, E>(self, below: fn(Int) -> Int fails E) -> List<T>
     fails OnlyOriginal | E {
-  routes = @routes else fail OnlyOriginal {}
-  var shuffled = copy @labels
-
-  // The symbols after the last edge's first spell the end node, which is the same in every route.
-  route = routes.draw(n => checked_below(n, below))
-  shuffled[..route.size].copy_from(route)
-  shuffled.map(label => @alphabet[label])
+  if @has_only_original() { fail OnlyOriginal {} }
+  @line.draw(n => checked_below(n, below)).map(label => @alphabet[label])
 }
 
 fn checked_below<E>(n: Int, below: fn(Int) -> Int fails E) -> Int fails E {

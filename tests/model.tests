@@ -25,3 +25,10 @@ pub fn makeup(word: [u8], length: Size) -> List<List<u8>> {
 pub fn groups(alphabet: Str, size: Size, length: Size) -> List<List<List<u8>>> {
   all_words(alphabet, size).group_by(word => makeup(word, length)).values()
 }
+
+// With `|` as a separator, each stretch has to keep its own makeup, and so its size and its place.
+pub fn separated_groups(alphabet: Str, size: Size, length: Size) -> List<List<List<u8>>> {
+  all_words(alphabet, size)
+    .group_by(word => word.split('|').map(part => makeup(part, length)))
+    .values()
+}
