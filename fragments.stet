@@ -11,6 +11,7 @@ import big { Nat }
 import random
 import ./inner/labels
 import ./inner/line { Line }
+import ./inner/ring { Ring }
 
 // The most symbols that a sequence can have, which is the most edges that a graph can.
 pub const max_symbols = 1 << 30
@@ -35,31 +36,62 @@ OnlyOriginal is Shown {
 
 // A sequence that's ready to be shuffled any number of times. Inside it, each symbol is its
 // position in the alphabet.
-pub type Shuffler<T: Key + Copy + Owned> { alphabet: List<T>, line: Line }
+pub type Shuffler<T: Key + Copy + Owned> { alphabet: List<T>, shape: Shape }
+
+// A ring that has a separator is a line, once it's turned left by `turn` to start with one.
+type Shape = only_original | line(Line, turn: Size) | ring(Ring)
 
 // Prepares to shuffle `symbols`, keeping the count of every fragment of up to `length` symbols.
 //
 // Each of `separators` stays wherever it occurs, and each stretch between them keeps its own
 // fragments.
-pub fn Shuffler.new(symbols: [T], length: Int, separators: [T] = []) -> Shuffler<T>
-    fails InvalidInput {
+//
+// If the sequence is `circular`, fragments run on from its end to its start. Its rotations count as
+// one shuffle, unless a separator pins it in place.
+pub fn Shuffler.new(
+  symbols: [T],
+  length: Int,
+  separators: [T] = [],
+  circular: Bool = false,
+) -> Shuffler<T> fails InvalidInput {
   if length < 1 { fail :length_below_one(length) }
   if symbols.size > max_symbols { fail :too_many_symbols(symbols.size) }
 
   (labeled, alphabet) = labels.of_symbols(symbols)
   fixed = Set.of(separators)
-  line = Line.new(labeled.at, length, alphabet.map(symbol => fixed.has(symbol)))
-  Shuffler { alphabet, line }
+  is_separator = alphabet.map(symbol => fixed.has(symbol))
+  Shuffler { alphabet, shape: shape_of(labeled.at, length, is_separator, circular) }
+}
+
+fn shape_of(take symbols: List<u32>, length: Int, is_separator: [Bool], circular: Bool) -> Shape {
+  var turned = take symbols, turn = 0
+  if circular {
+    turn = turned.find_where(symbol => is_separator[symbol]) else {
+      return if Ring.new(turned, length) is some(ring) { :ring(ring) } else { :only_original }
+    }
+
+    turned.rotate_left(turn)
+  }
+
+  line = Line.new(turned, length, is_separator)
+  if line.has_several() { :line(line, turn) } else { :only_original }
 }
 
 // Returns true if no other sequence qualifies, in which case a draw fails.
-pub fn Shuffler.has_only_original(self) -> Bool { not @line.has_several() }
+pub fn Shuffler.has_only_original(self) -> Bool { @shape is :only_original }
 
 // Counts the different sequences that qualify, including the original. This can take far longer
 // than a draw: README.md has some times.
-pub fn Shuffler.count(self) -> Nat { @line.count() }
+pub fn Shuffler.count(self) -> Nat {
+  match @shape {
+    :only_original => Nat.from_u64(1)
+    :line(line, _) => line.count()
+    :ring(ring) => ring.count()
+  }
+}
 
 // Draws one of the sequences that qualify, each as likely as any other. The original is among them.
+// A ring with no separator comes back in a random rotation.
 pub fn Shuffler.draw(self, edit rng: random.Rng) -> List<T> fails OnlyOriginal {
   @draw_with(n => rng.below(n))
 }
@@ -69,8 +101,17 @@ pub fn Shuffler.draw(self, edit rng: random.Rng) -> List<T> fails OnlyOriginal {
 // zeros, may keep a draw from ending. If `below` fails, the draw fails in the same way.
 pub fn Shuffler.draw_with<T, E>(self, below: fn(Int) -> Int fails E) -> List<T>
     fails OnlyOriginal | E {
-  if @has_only_original() { fail OnlyOriginal {} }
-  @line.draw(n => checked_below(n, below)).map(label => @alphabet[label])
+  shuffled = match @shape {
+    :only_original => fail OnlyOriginal {}
+    :ring(ring) => ring.draw(n => checked_below(n, below))
+    :line(line, turn) => {
+      var turned = line.draw(n => checked_below(n, below))
+      turned.rotate_right(turn)
+      turned
+    }
+  }
+
+  shuffled.map(label => @alphabet[label])
 }
 
 fn checked_below<E>(n: Int, below: fn(Int) -> Int fails E) -> Int fails E {

@@ -41,7 +41,7 @@ pub fn Line.draw<E>(self, below: fn(Int) -> Int fails E) -> List<u32> fails E {
   var shuffled = copy @original
   for stretch in @stretches {
     // The symbols after the last edge's first spell the end node, which every route shares.
-    route = stretch.routes.draw(below)
+    route = stretch.routes.draw(1, below)
     shuffled[stretch.start..stretch.start + route.size].copy_from(route)
   }
 

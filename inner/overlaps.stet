@@ -22,6 +22,19 @@ pub fn Overlaps.of_line(symbols: [u32], length: Size) -> Overlaps {
   Overlaps { edges, offsets, start: nodes.at[0], end: nodes.at[steps] }
 }
 
+// A ring's routes could start anywhere. These start and end at a node with the most kinds of exit.
+pub fn Overlaps.of_ring(symbols: [u32], length: Size) -> Overlaps {
+  require 1 <= length <= symbols.size
+
+  unrolled = Overlaps.of_line(symbols.list() + symbols[..length - 1].list(), length)
+  var hub = 0
+  for node in 1..unrolled.node_count() {
+    if unrolled.exits(node).size > unrolled.exits(hub).size { hub = node }
+  }
+
+  Overlaps { ..unrolled, start: hub, end: hub }
+}
+
 // Returns the edges of the route that visits `nodes`, and writes one of `symbols` at each step.
 fn distinct_edges(symbols: [u32], nodes: [u32]) -> List<Edge> {
   require nodes.size == symbols.size + 1

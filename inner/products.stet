@@ -14,26 +14,25 @@ pub fn product(take factors: List<Nat>) -> Nat {
   level.pop() else Nat.from_u64(1)
 }
 
-// A product of small numbers and of factorials, which may be divided by others. It's kept as
-// exponents, so that whatever cancels is never multiplied out.
-pub type Factored { numbers: Map<Int, Int>, factorials: Map<Int, Int> }
-
 pub data Fraction { numerator: Nat, denominator: Nat }
 
 // Returns the product with a number, which the caller knows to be whole.
 pub fn Fraction.times(self, number: Nat) -> Nat {
-  division = number.div_rem(@denominator) else panic("a denominator is never 0")
+  division = number.mul(@numerator).div_rem(@denominator) else panic("a denominator is never 0")
   if not division.remainder.is_zero() { panic("the product is a whole number") }
-  division.quotient.mul(@numerator)
+  division.quotient
 }
+
+// A product of small numbers and of multinomials. It's kept as the exponents of numbers and of
+// factorials, so that whatever cancels is never multiplied out.
+pub type Factored { numbers: Map<Int, Int>, factorials: Map<Int, Int> }
 
 pub fn Factored.one() -> Factored { Factored { numbers: Map(), factorials: Map() } }
 
-// Multiplies by `number` to the power `exponent`.
-pub fn Factored.scale(edit self, number: Size, exponent: Int) {
+pub fn Factored.scale(edit self, number: Size) {
   require number >= 1
 
-  if number > 1 { @numbers.get_or_insert(number, 0) += exponent }
+  if number > 1 { @numbers.increment(number) }
 }
 
 // Multiplies by the number of ways to put things in a row, with `copies[i]` of kind i.
@@ -43,10 +42,13 @@ pub fn Factored.scale_by_orders(edit self, copies: [Int]) {
   for count in copies { @factorials.get_or_insert(count, 0) -= 1 }
 }
 
-// Returns the value in its lowest terms.
-pub fn Factored.value(self) -> Fraction {
-  exponents = @prime_exponents()
-  Fraction { numerator: powers(exponents, 1), denominator: powers(exponents, -1) }
+pub fn Factored.value(self) -> Nat {
+  var powers = List<Nat>()
+  for base, exponent in @prime_exponents() {
+    if exponent != 0 { powers.push(Nat.from_u64(u64(base)).pow(exponent)) }
+  }
+
+  product(powers)
 }
 
 // Returns each prime's exponent at that prime's position, and 0 at any other.
@@ -76,14 +78,4 @@ fn Factored.prime_exponents(self) -> List<Int> {
   }
 
   exponents
-}
-
-// Multiplies out the powers whose exponents have this sign.
-fn powers(exponents: [Int], sign: Int) -> Nat {
-  var factors = List<Nat>()
-  for base, exponent in exponents {
-    if exponent.sign() == sign { factors.push(Nat.from_u64(u64(base)).pow(exponent.abs())) }
-  }
-
-  product(factors)
 }

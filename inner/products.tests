@@ -10,20 +10,18 @@ fn factorial(n: Int) -> Nat {
 test "the letters of mississippi have 34,650 orders" {
   var orders = Factored.one()
   orders.scale_by_orders([1, 4, 4, 2])
-  expect orders.value() == Fraction { numerator: Nat.from_u64(34_650), denominator: product([]) }
+  expect orders.value() == Nat.from_u64(34_650)
 }
 
-test "a factored value is the plain fraction, in its lowest terms" (copies: Few, divisors: Few) {
+test "a factored value is the plain product" (copies: Few, numbers: Few) {
   var factored = Factored.one(), denominator = Nat.from_u64(1)
+  var numerator = factorial(copies.sum(count => Int(count)))
   factored.scale_by_orders(copies.map(count => Int(count)))
   for count in copies { denominator = denominator.mul(factorial(count)) }
-  for divisor in divisors {
-    factored.scale(divisor, -1)
-    denominator = denominator.mul(Nat.from_u64(u64(divisor)))
+  for number in numbers {
+    factored.scale(number)
+    numerator = numerator.mul(Nat.from_u64(u64(number)))
   }
 
-  value = factored.value()
-  numerator = factorial(copies.sum(count => Int(count)))
-  expect value.numerator.mul(denominator) == numerator.mul(value.denominator)
-  expect value.numerator.gcd(value.denominator) == Nat.from_u64(1)
+  expect factored.value().mul(denominator) == numerator
 }

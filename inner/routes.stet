@@ -4,10 +4,10 @@
 import big { Nat }
 import ./last_exits { LastExits }
 import ./overlaps { Overlaps }
-import ./products { Factored }
+import ./products { Factored, Fraction }
 import ./trees
 
-pub type Routes { overlaps: Overlaps, last_exits: LastExits }
+pub type Routes { pub readonly overlaps: Overlaps, last_exits: LastExits }
 
 pub fn Routes.through(take overlaps: Overlaps) -> Routes {
   last_exits = LastExits.of(overlaps)
@@ -24,7 +24,7 @@ pub fn Routes.has_several(self) -> Bool {
 }
 
 // Returns true if two routes leave a node in different orders.
-fn Routes.has_choice_at(self, node: Size) -> Bool {
+pub fn Routes.has_choice_at(self, node: Size) -> Bool {
   kinds = @overlaps.exits(node).size
   if kinds <= 1 { return false }
   if kinds > 2 or node == @overlaps.end { return true }
@@ -36,24 +36,36 @@ fn Routes.has_choice_at(self, node: Size) -> Bool {
 
 // Counts the routes: all the ways to order each node's exits, times the chance that the last ones
 // form a tree.
-pub fn Routes.count(self) -> Nat {
-  var per_tree = Factored.one()
+pub fn Routes.count(self) -> Nat { @tree_chance().times(@exit_orders(1)) }
+
+// Counts the ways to order each node's exits within one of `laps` equal laps.
+pub fn Routes.exit_orders(self, laps: Int) -> Nat {
+  var orders = Factored.one()
   for node in 0..@overlaps.node_count() {
-    per_tree.scale_by_orders(@overlaps.exits(node).map(edge => Int(edge.copies)))
-    if node != @overlaps.end { per_tree.scale(@overlaps.departures(node), -1) }
+    orders.scale_by_orders(@overlaps.exits(node).map(edge => Int(edge.copies) / laps))
   }
 
-  per_tree.value().times(trees.count(@overlaps, @last_exits))
+  orders.value()
+}
+
+pub fn Routes.tree_chance(self) -> Fraction {
+  var choices = Factored.one()
+  for node in 0..@overlaps.node_count() {
+    if node != @overlaps.end { choices.scale(@overlaps.departures(node)) }
+  }
+
+  Fraction { numerator: trees.count(@overlaps, @last_exits), denominator: choices.value() }
 }
 
 // Draws a route, each as likely as any other, and returns the first symbol of each of its edges.
-pub fn Routes.draw<E>(self, below: fn(Int) -> Int fails E) -> List<u32> fails E {
+// It's one of `laps` equal laps, a number that has to divide the copies of every edge.
+pub fn Routes.draw<E>(self, laps: Int, below: fn(Int) -> Int fails E) -> List<u32> fails E {
   last_exits = @last_exits.draw(@overlaps, below)
   var exits = List<u32>(), bounds: List<u32> = [0]
   for node, last in last_exits {
     first = exits.size
     for edge in @overlaps.offsets[node]..@overlaps.offsets[node + 1] {
-      exits.grow_by(Int(@overlaps.edges[edge].copies) - Int(last == edge), edge)
+      exits.grow_by(Int(@overlaps.edges[edge].copies) / laps - Int(last == edge), edge)
     }
 
     shuffle(edit exits[first..], below)

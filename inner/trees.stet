@@ -16,7 +16,7 @@ pub fn count(overlaps: Overlaps, last_exits: LastExits) -> Nat {
     candidates = last_exits.candidates(overlaps, node)
     if candidates.size == 1 {
       leads_to[node] = candidates[0].target
-      forced.scale(candidates[0].copies, 1)
+      forced.scale(candidates[0].copies)
     } else if candidates.size > 1 {
       forks[u32(node)] = candidates
     }
@@ -32,7 +32,7 @@ pub fn count(overlaps: Overlaps, last_exits: LastExits) -> Nat {
     Row { diagonal: u32(candidates.sum(edge => edge.copies)), links }
   })
 
-  products.product(block_determinants(rows)).mul(forced.value().numerator)
+  products.product(block_determinants(rows)).mul(forced.value())
 }
 
 // Returns the fork or the end that a node leads to, and shortens the way there for later calls.

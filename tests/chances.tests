@@ -27,11 +27,14 @@ fn chances(shuffler: Shuffler<u8>) -> Map<List<u8>, F64> {
   found
 }
 
-// Returns true if a draw gives only these words, and each equally often. No word may get more than
-// its share, and all that it may lack is the little that was dropped.
-pub fn is_uniform_over(shuffler: Shuffler<u8>, words: [List<u8>]) -> Bool {
+// Returns true if a draw gives only these words, with these chances. No word may get more than its
+// share, and all that it may lack is the little that was dropped.
+pub fn are(shuffler: Shuffler<u8>, shares: Map<List<u8>, F64>) -> Bool {
   found = chances(shuffler)
-  share = 1.0 / F64(words.size)
-  found.keys().sorted() == words.sorted()
-    and found.all((_, chance) => share * 0.999 < chance < share * 1.000_000_001)
+  found.keys().sorted() == shares.keys().sorted()
+    and found.all((word, chance) => 0.999 < chance / shares[word] < 1.000_000_001)
+}
+
+pub fn is_uniform_over(shuffler: Shuffler<u8>, words: [List<u8>]) -> Bool {
+  are(shuffler, Map.of(words, word => (word, 1.0 / F64(words.size))))
 }

@@ -32,3 +32,41 @@ pub fn separated_groups(alphabet: Str, size: Size, length: Size) -> List<List<Li
     .group_by(word => word.split('|').map(part => makeup(part, length)))
     .values()
 }
+
+pub fn rotated(word: [u8], turn: Size) -> List<u8> { concat([word[turn..], word[..turn]]) }
+
+// Returns a ring's different rotations, sorted.
+pub fn rotations(word: [u8]) -> List<List<u8>> {
+  Set.of(List.filled_by(word.size, turn => rotated(word, turn))).into_list().sorted()
+}
+
+// Like `makeup`, but a fragment starts at every position, and may run on past the end.
+pub fn ring_makeup(word: [u8], length: Size) -> List<List<u8>> {
+  var found = List<List<u8>>()
+  for size in 1..=length {
+    for at in 0..word.size {
+      found.push(List.filled_by(size, i => word[(at + i) % word.size]))
+    }
+  }
+
+  found.sorted()
+}
+
+// Like `groups`, for rings. Each is given as its first rotation.
+pub fn ring_groups(alphabet: Str, size: Size, length: Size) -> List<List<List<u8>>> {
+  rings = all_words(alphabet, size).filter(word => rotations(word)[0] == word)
+  rings.group_by(word => ring_makeup(word, length)).values()
+}
+
+// Like `separated_groups`, for the rings that have a separator. Their first and last stretches are
+// one.
+pub fn pinned_ring_groups(alphabet: Str, size: Size, length: Size) -> List<List<List<u8>>> {
+  all_words(alphabet, size)
+    .filter(word => word.has('|'))
+    .group_by(word => {
+      parts = word.split('|').list()
+      around = makeup(concat([parts[parts.size - 1], parts[0]]), length)
+      (parts[0].size, around, parts[1..parts.size - 1].map(part => makeup(part, length)))
+    })
+    .values()
+}
