@@ -34,6 +34,29 @@ OnlyOriginal is Shown {
   fn text(self) -> Text { "the original is the only sequence with these fragments" }
 }
 
+// Draws one shuffle. For several, or for the count, make a Shuffler, which has the details.
+pub fn shuffle<T: Key + Copy + Owned>(
+  symbols: [T],
+  length: Int,
+  edit rng: random.Rng,
+  separators: [T] = [],
+  circular: Bool = false,
+) -> List<T> fails InvalidInput | OnlyOriginal {
+  Shuffler<T>.new(symbols, length, separators, circular).draw(edit rng)
+}
+
+// Like `shuffle`, with each Char of a text as a symbol, and each Char of `separators` as a
+// separator.
+pub fn shuffle_text(
+  text: Str,
+  length: Int,
+  edit rng: random.Rng,
+  separators: Str = "",
+  circular: Bool = false,
+) -> Text fails InvalidInput | OnlyOriginal {
+  Text.from_chars(shuffle(text.char_list(), length, edit rng, separators.char_list(), circular))
+}
+
 // A sequence that's ready to be shuffled any number of times. Inside it, each symbol is its
 // position in the alphabet.
 pub type Shuffler<T: Key + Copy + Owned> { alphabet: List<T>, shape: Shape }

@@ -19,3 +19,25 @@ test "a length below 1 is refused, and one past the end leaves only the original
   expect Shuffler<Text>.new(visit, -3) fails :length_below_one(-3)
   expect Shuffler<Text>.new(visit, each(8, 9, Int.max_value())).has_only_original()
 }
+
+test "a text is shuffled by characters, and not by bytes" {
+  var rng = random.new(1), seen = Set<Text>()
+  for _ in 0..100 {
+    seen.add(shuffle_text("é☃·añ", 1, edit rng, separators: "·"))
+  }
+
+  expect seen == Set.of(["é☃·añ", "☃é·añ", "é☃·ña", "☃é·ña"].map(text => "{text}"))
+}
+
+test "one call says so too when there's only the original" {
+  var rng = random.new(1)
+  expect shuffle_text("banana", 2, edit rng) fails OnlyOriginal {}
+  expect shuffle_text("ab", 1, edit rng, circular: true) fails OnlyOriginal {}
+  expect shuffle(List<Int>(), 1, edit rng) fails OnlyOriginal {}
+}
+
+test "a failure says what's wrong" {
+  expect "{OnlyOriginal {}}" == "the original is the only sequence with these fragments"
+  expect "{InvalidInput.length_below_one(0)}"
+    == "the fragment length is 0, but has to be at least 1"
+}
