@@ -1,0 +1,57 @@
+// Shuffles sequences of millions of symbols, and checks their fragments with a plain counter.
+
+import fragments { Shuffler }
+import random
+
+const size = 3_000_000
+const separator: u8 = 4
+
+type Mismatch { what: Text }
+
+Mismatch is Shown {
+  fn text(self) -> Text { "{@what}" }
+}
+
+// Counts the fragments of one length, each read as a number in base 5.
+fn tally(symbols: [u8], length: Size, circular: Bool) -> List<Int> {
+  var counts = List.filled(5.pow(length), 0)
+  for start in 0..if circular { symbols.size } else { symbols.size - length + 1 } {
+    var number = 0
+    for at in start..start + length { number = number * 5 + symbols[at % symbols.size] }
+    counts[number] += 1
+  }
+
+  counts
+}
+
+fn check(name: Str, symbols: [u8], length: Size, circular: Bool) {
+  var rng = random.new(2)
+  shuffled = Shuffler<u8>.new(symbols, length, [separator], circular).draw(edit rng)
+  if shuffled == symbols { fail Mismatch { what: "{name}: nothing moved" } }
+  for each_length in 1..=length {
+    if tally(shuffled, each_length, circular) != tally(symbols, each_length, circular) {
+      fail Mismatch { what: "{name}: the fragments of {each_length} symbols changed" }
+    }
+  }
+
+  for at, symbol in symbols {
+    if (symbol == separator) != (shuffled[at] == separator) {
+      fail Mismatch { what: "{name}: a separator moved at {at}" }
+    }
+  }
+}
+
+fn main() {
+  var rng = random.new(1)
+  plain = List.filled_by(size, _ => u8(rng.below(4)))
+  divided = plain.map(symbol => if rng.below(200) == 0 { separator } else { symbol })
+  check("line", plain, 8, circular: false)
+  check("ring of six laps", plain[..size / 6].repeat(6), 3, circular: true)
+  check("ring with separators", divided, 3, circular: true)
+
+  // Every node has all four exits, so about log2(4) bits of each symbol are free.
+  bits = Shuffler<u8>.new(plain, 4).count().bit_length()
+  if not (2 * size - 5_000 < bits < 2 * size) {
+    fail Mismatch { what: "the count has {bits} bits" }
+  }
+}
