@@ -42,6 +42,12 @@ pub fn shuffle<T: Key + Copy + Owned>(
   separators: [T] = [],
   circular: Bool = false,
 ) -> List<T> fails InvalidInput | OnlyOriginal {
+  claim if succeeds {
+    every at, symbol in symbols {
+      if separators.has(symbol) { result.get(at) == symbol }
+    }
+  }
+
   Shuffler<T>.new(symbols, length, separators, circular).draw(edit rng)
 }
 
@@ -77,6 +83,13 @@ pub fn Shuffler.new(
   separators: [T] = [],
   circular: Bool = false,
 ) -> Shuffler<T> fails InvalidInput {
+  claim fails == (length < 1 or symbols.size > max_symbols)
+  claim if succeeds {
+    every at, symbol in symbols {
+      if separators.has(symbol) { result.fixes(at, symbol) }
+    }
+  }
+
   if length < 1 { fail :length_below_one(length) }
   if symbols.size > max_symbols { fail :too_many_symbols(symbols.size) }
 
@@ -87,6 +100,10 @@ pub fn Shuffler.new(
 }
 
 fn shape_of(take symbols: List<u32>, length: Int, is_separator: [Bool], circular: Bool) -> Shape {
+  claim every at, symbol in old symbols {
+    if is_separator.get(symbol) == true { result.fixes(at, symbol) }
+  }
+
   var turned = take symbols, turn = 0
   if circular {
     turn = turned.find_where(symbol => is_separator[symbol]) else {
@@ -106,6 +123,8 @@ pub fn Shuffler.has_only_original(self) -> Bool { @shape is :only_original }
 // Counts the different sequences that qualify, including the original. This can take far longer
 // than a draw: README.md has some times.
 pub fn Shuffler.count(self) -> Nat {
+  claim if @has_only_original() { result.value() == 1 }
+
   match @shape {
     :only_original => Nat.from_u64(1)
     :line(line, _) => line.count()
@@ -116,6 +135,15 @@ pub fn Shuffler.count(self) -> Nat {
 // Draws one of the sequences that qualify, each as likely as any other. The original is among them.
 // A ring with no separator comes back in a random rotation.
 pub fn Shuffler.draw(self, edit rng: random.Rng) -> List<T> fails OnlyOriginal {
+  claim fails == @has_only_original()
+  claim if succeeds {
+    every at: Int {
+      every symbol: T {
+        if @fixes(at, symbol) { result.get(at) == symbol }
+      }
+    }
+  }
+
   @draw_with(n => rng.below(n))
 }
 
@@ -124,6 +152,15 @@ pub fn Shuffler.draw(self, edit rng: random.Rng) -> List<T> fails OnlyOriginal {
 // zeros, may keep a draw from ending. If `below` fails, the draw fails in the same way.
 pub fn Shuffler.draw_with<T, E>(self, below: fn(Int) -> Int fails E) -> List<T>
     fails OnlyOriginal | E {
+  claim if @has_only_original() { fails OnlyOriginal }
+  claim if succeeds {
+    every at: Int {
+      every symbol: T {
+        if @fixes(at, symbol) { result.get(at) == symbol }
+      }
+    }
+  }
+
   shuffled = match @shape {
     :only_original => fail OnlyOriginal {}
     :ring(ring) => ring.draw(n => checked_below(n, below))
@@ -141,4 +178,23 @@ fn checked_below<E>(n: Int, below: fn(Int) -> Int fails E) -> Int fails E {
   number = below(n)
   if not (0 <= number < n) { panic("`below(n)` returned a number outside 0 to n - 1") }
   number
+}
+
+// Every draw that succeeds has `symbol` at this position.
+pub spec fn Shuffler.fixes(self, at: Int, symbol: T) -> Bool {
+  any label in 0..@alphabet.size { @alphabet[label] == symbol and @shape.fixes(at, label) }
+}
+
+spec fn Shape.fixes(self, at: Int, label: Int) -> Bool {
+  match self {
+    :only_original => true
+    :ring(_) => false
+    :line(line, turn) => {
+      turned = if at >= turn { at - turn } else { at - turn + line.original.size }
+      0 <= at < line.original.size
+        and 0 <= turned < line.original.size
+        and line.keeps(turned)
+        and line.original[turned] == label
+    }
+  }
 }
