@@ -11,6 +11,7 @@ import big { Nat }
 import random
 import ./inner/labels
 import ./inner/line { Line }
+import ./inner/makeup { occurrences }
 import ./inner/ring { Ring }
 
 // The most symbols that a sequence can have, which is the most edges that a graph can.
@@ -42,6 +43,7 @@ pub fn shuffle<T: Key + Copy + Owned>(
   separators: [T] = [],
   circular: Bool = false,
 ) -> List<T> fails InvalidInput | OnlyOriginal {
+  claim if succeeds and not circular { has_same_fragments(result, symbols, length) }
   claim if succeeds {
     every at, symbol in symbols {
       if separators.has(symbol) { result.get(at) == symbol }
@@ -84,6 +86,7 @@ pub fn Shuffler.new(
   circular: Bool = false,
 ) -> Shuffler<T> fails InvalidInput {
   claim fails == (length < 1 or symbols.size > max_symbols)
+  claim if succeeds and not circular { result.is_line_of(symbols, length) }
   claim if succeeds {
     every at, symbol in symbols {
       if separators.has(symbol) { result.fixes(at, symbol) }
@@ -100,6 +103,12 @@ pub fn Shuffler.new(
 }
 
 fn shape_of(take symbols: List<u32>, length: Int, is_separator: [Bool], circular: Bool) -> Shape {
+  claim circular
+    or result is :only_original
+    or (result is :line(line, turn)
+      and turn == 0
+      and line.original == old symbols
+      and line.length == length)
   claim every at, symbol in old symbols {
     if is_separator.get(symbol) == true { result.fixes(at, symbol) }
   }
@@ -137,6 +146,14 @@ pub fn Shuffler.count(self) -> Nat {
 pub fn Shuffler.draw(self, edit rng: random.Rng) -> List<T> fails OnlyOriginal {
   claim fails == @has_only_original()
   claim if succeeds {
+    every symbols: List<T> {
+      every length: Int {
+        if @is_line_of(symbols, length) { has_same_fragments(result, symbols, length) }
+      }
+    }
+  }
+
+  claim if succeeds {
     every at: Int {
       every symbol: T {
         if @fixes(at, symbol) { result.get(at) == symbol }
@@ -153,6 +170,14 @@ pub fn Shuffler.draw(self, edit rng: random.Rng) -> List<T> fails OnlyOriginal {
 pub fn Shuffler.draw_with<T, E>(self, below: fn(Int) -> Int fails E) -> List<T>
     fails OnlyOriginal | E {
   claim if @has_only_original() { fails OnlyOriginal }
+  claim if succeeds {
+    every symbols: List<T> {
+      every length: Int {
+        if @is_line_of(symbols, length) { has_same_fragments(result, symbols, length) }
+      }
+    }
+  }
+
   claim if succeeds {
     every at: Int {
       every symbol: T {
@@ -171,13 +196,49 @@ pub fn Shuffler.draw_with<T, E>(self, below: fn(Int) -> Int fails E) -> List<T>
     }
   }
 
-  shuffled.map(label => @alphabet[label])
+  drawn = shuffled.map(label => @alphabet[label])
+  prove every symbols: List<T> {
+    every length: Int {
+      every fragment: List<T> {
+        if @is_line_of(symbols, length) and fragment.size <= length {
+          occurrences(drawn, fragment) == occurrences(symbols, fragment)
+        }
+      }
+    }
+  } by {
+    if @shape is :line(line, _) and @is_line_of(symbols, length) and fragment.size <= length {
+      makeup.spelling(@alphabet, shuffled, line.original, drawn, symbols, length, fragment)
+    }
+  }
+
+  drawn
 }
 
 fn checked_below<E>(n: Int, below: fn(Int) -> Int fails E) -> Int fails E {
   number = below(n)
   if not (0 <= number < n) { panic("`below(n)` returned a number outside 0 to n - 1") }
   number
+}
+
+// The rest is for proofs.
+
+// Every fragment of up to `length` symbols occurs as often in one as in the other.
+pub spec fn has_same_fragments<T: Key + Copy + Owned>(a: [T], b: [T], length: Int) -> Bool {
+  a.size == b.size and every fragment: List<T> {
+    if fragment.size <= length { occurrences(a, fragment) == occurrences(b, fragment) }
+  }
+}
+
+// Any draw that succeeds is a shuffle of this sequence, which isn't circular.
+pub spec fn Shuffler.is_line_of(self, symbols: [T], length: Int) -> Bool {
+  match @shape {
+    :only_original => true
+    :ring(_) => false
+    :line(line, turn) => turn == 0
+      and line.length == length
+      and makeup.is_alphabet(@alphabet)
+      and makeup.spells(line.original, @alphabet, symbols)
+  }
 }
 
 // Every draw that succeeds has `symbol` at this position.

@@ -1,12 +1,14 @@
 // Gives equal things the same small number, so that the rest of the package compares numbers and
 // not symbols or fragments.
 
+import ./makeup
+
 // A label for each position. Labels count up from 0 in the order that they first appear.
 pub data Labels { at: List<u32>, count: Size }
 
 // Labels each symbol. Also returns the distinct symbols, in the order of their labels.
 pub fn of_symbols<T: Key + Copy + Owned>(symbols: [T]) -> (Labels, List<T>) {
-  claim result.0.at.size == symbols.size
+  claim result.0.at.size == symbols.size and makeup.is_alphabet(result.1)
   claim every i, label in result.0.at { label < result.1.size and result.1[label] == symbols[i] }
   claim every i in 0..symbols.size {
     every j in 0..symbols.size {
@@ -81,7 +83,7 @@ pub fn of_pairs(firsts: [u32], seconds: [u32]) -> Labels {
 }
 
 // Each fragment has a label, and two have the same one exactly when they're equal.
-spec fn are_exact(labels: [u32], symbols: [u32], length: Int) -> Bool {
+pub spec fn are_exact(labels: [u32], symbols: [u32], length: Int) -> Bool {
   labels.size == symbols.size - length + 1 and every i in 0..labels.size {
     every j in 0..labels.size {
       (labels[i] == labels[j]) == is_same_fragment(symbols, i, j, length)
@@ -89,7 +91,7 @@ spec fn are_exact(labels: [u32], symbols: [u32], length: Int) -> Bool {
   }
 }
 
-spec fn is_same_fragment(symbols: [u32], i: Int, j: Int, length: Int) -> Bool {
+pub spec fn is_same_fragment(symbols: [u32], i: Int, j: Int, length: Int) -> Bool {
   0 <= length
     and 0 <= i <= symbols.size - length
     and 0 <= j <= symbols.size - length

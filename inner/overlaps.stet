@@ -4,22 +4,38 @@
 // shuffles.
 
 import ./labels
+import ./makeup { ends_in, occurrences }
 
 // One distinct fragment, which starts with `symbol` and occurs `copies` times.
 pub data Edge { source: u32, target: u32, symbol: u32, copies: u32 }
 
 // The edges are in order of their sources, and those of node n start at `offsets[n]`. Every route
 // leads from `start` to `end`.
-pub data Overlaps { edges: List<Edge>, offsets: List<u32>, start: Size, end: Size }
+pub data Overlaps {
+  edges: List<Edge>,
+  offsets: List<u32>,
+  start: Size,
+  end: Size,
+  origin: ProofOnly<Origin>,
+}
 
 pub fn Overlaps.of_line(symbols: [u32], length: Size) -> Overlaps {
   require 1 <= length <= symbols.size
+  claim result.describes(symbols, length)
 
   nodes = labels.of_fragments(symbols, length - 1)
-  steps = nodes.at.size - 1
-  edges = distinct_edges(symbols[..steps], nodes.at)
+  spec origin = Origin { symbols, nodes: nodes.at, length }
+  edges = distinct_edges(symbols, nodes.at, length)
   offsets = offsets_of(edges, nodes.count)
-  Overlaps { edges, offsets, start: nodes.at[0], end: nodes.at[steps] }
+  proof word_at(origin, 0)
+  proof word_at(origin, nodes.at.size - 1)
+  Overlaps {
+    edges,
+    offsets,
+    start: nodes.at[0],
+    end: nodes.at[nodes.at.size - 1],
+    origin: proof_only(origin),
+  }
 }
 
 // A ring's routes could start anywhere. These start and end at a node with the most kinds of exit.
@@ -36,19 +52,37 @@ pub fn Overlaps.of_ring(symbols: [u32], length: Size) -> Overlaps {
 }
 
 // Returns the edges of the route that visits `nodes`, and writes one of `symbols` at each step.
-fn distinct_edges(symbols: [u32], nodes: [u32]) -> List<Edge> {
-  require nodes.size == symbols.size + 1
+fn distinct_edges(symbols: [u32], nodes: [u32], length: Size) -> List<Edge> {
+  proved require Origin { symbols, nodes, length }.is_exact()
+  spec origin = Origin { symbols, nodes, length }
+  claim origin.has_edges(result, symbols)
 
+  steps = nodes.size - 1
+  kinds = labels.of_pairs(symbols[..steps], nodes[1..]).at
   var edges = List<Edge>()
-  for at, label in labels.of_pairs(symbols, nodes[1..]).at {
-    if label == edges.size {
-      edges.push(Edge { source: nodes[at], target: nodes[at + 1], symbol: symbols[at], copies: 0 })
+  for at, kind in kinds {
+    invariant every i in 0..steps {
+      if kinds[i] < edges.size {
+        edges[kinds[i]].symbol == symbols[i] and edges[kinds[i]].target == nodes[i + 1]
+      }
     }
 
-    edges[label].copies += 1
+    invariant origin.has_edges(edges, symbols[..at + origin.length - 1])
+
+    spec before = edges
+    if kind == edges.size {
+      edges.push(Edge { source: nodes[at], target: nodes[at + 1], symbol: symbols[at], copies: 0 })
+      proof new_edge(origin, before, at, edges[kind])
+    }
+
+    spec middle = edges
+    edges[kind].copies += 1
+    proof one_more_copy(origin, middle, edges, at, kind)
   }
 
+  spec unsorted = edges
   edges.sort_by_int(edge => edge.source)
+  proof any_order(origin, unsorted, edges)
   edges
 }
 
@@ -66,3 +100,102 @@ pub fn Overlaps.exits(self, node: Size) -> [Edge] { @edges[@offsets[node]..@offs
 
 // Returns how many times a route leaves a node.
 pub fn Overlaps.departures(self, node: Size) -> Int { @exits(node).sum(edge => Int(edge.copies)) }
+
+// The rest is for proofs.
+
+// The sequence that a graph was made from, and the node at each of its positions.
+pub spec data Origin { symbols: List<u32>, nodes: List<u32>, length: Int }
+
+pub spec fn Overlaps.describes(self, symbols: [u32], length: Int) -> Bool {
+  @origin.symbols == symbols
+    and @origin.length == length
+    and 1 <= length <= symbols.size
+    and @origin.word(@start) == symbols[..length - 1]
+    and @origin.word(@end) == symbols[symbols.size - length + 1..]
+    and @origin.has_edges(@edges, symbols)
+}
+
+spec fn Origin.is_exact(self) -> Bool {
+  1 <= @length <= @symbols.size and labels.are_exact(@nodes, @symbols, @length - 1)
+}
+
+// The symbols that a node stands for.
+pub spec fn Origin.word(self, node: Int) -> [u32] {
+  at = @nodes.find_where(label => label == node) else return []
+  if 0 <= @length - 1 <= @symbols.size - at { @symbols[at..at + @length - 1] } else { [] }
+}
+
+// The symbols that an edge stands for.
+pub spec fn Origin.spell(self, edge: Edge) -> [u32] { [edge.symbol] + @word(edge.target) }
+
+// An edge's symbols start with its source's.
+pub spec fn Origin.joins(self, edge: Edge) -> Bool {
+  @spell(edge).size == @length and @spell(edge)[..@length - 1] == @word(edge.source)
+}
+
+// Counts the copies of the edges that end in a fragment.
+pub spec fn Origin.tally(self, edges: [Edge], fragment: [u32]) -> Int {
+  edges.sum(edge => if ends_in(@spell(edge), fragment) { Int(edge.copies) } else { 0 })
+}
+
+// Wherever a fragment occurs, it's in the first node or it ends an edge.
+pub spec fn Origin.has_edges(self, edges: [Edge], symbols: [u32]) -> Bool {
+  0 <= @length - 1 <= symbols.size
+    and (every edge in edges { @joins(edge) })
+    and every fragment: List<u32> {
+      if fragment.size <= @length {
+        occurrences(symbols, fragment)
+          == occurrences(symbols[..@length - 1], fragment) + @tally(edges, fragment)
+      }
+    }
+}
+
+proof fn word_at(origin: Origin, at: Int) {
+  require origin.is_exact(), 0 <= at < origin.nodes.size
+  claim origin.word(origin.nodes[at]) == origin.symbols[at..at + origin.length - 1]
+}
+
+proof fn new_edge(origin: Origin, edges: [Edge], at: Int, edge: Edge) {
+  require origin.is_exact(), 0 <= at < origin.nodes.size - 1
+  require origin.has_edges(edges, origin.symbols[..at + origin.length - 1])
+  require edge.source == origin.nodes[at], edge.target == origin.nodes[at + 1]
+  require edge.symbol == origin.symbols[at], edge.copies == 0
+  claim origin.has_edges(edges + [edge], origin.symbols[..at + origin.length - 1])
+
+  word_at(origin, at)
+  word_at(origin, at + 1)
+  prove origin.joins(edge)
+}
+
+proof fn one_more_copy(origin: Origin, before: [Edge], after: [Edge], at: Int, kind: Int) {
+  require origin.is_exact(), 0 <= at < origin.nodes.size - 1, 0 <= kind < before.size
+  require origin.has_edges(before, origin.symbols[..at + origin.length - 1])
+  require before[kind].target == origin.nodes[at + 1], before[kind].symbol == origin.symbols[at]
+  require after.size == before.size, after == before.with_item_at(kind, after[kind])
+  require after[kind] == Edge { ..before[kind], copies: after[kind].copies },
+    after[kind].copies == before[kind].copies + 1
+  claim origin.has_edges(after, origin.symbols[..at + origin.length])
+
+  word_at(origin, at + 1)
+  prove origin.spell(before[kind]) == origin.symbols[at..at + origin.length]
+  prove every fragment: List<u32> {
+    if fragment.size <= origin.length {
+      ends_in(origin.symbols[..at + origin.length], fragment)
+        == ends_in(origin.spell(before[kind]), fragment)
+    }
+  }
+
+  prove every fragment: List<u32> {
+    origin.tally(after, fragment)
+      == origin.tally(before, fragment) + Int(ends_in(origin.spell(before[kind]), fragment))
+  }
+}
+
+proof fn any_order(origin: Origin, before: [Edge], after: [Edge]) {
+  require is_permutation(after, before), origin.has_edges(before, origin.symbols)
+  claim origin.has_edges(after, origin.symbols)
+
+  prove every fragment: List<u32> {
+    origin.tally(after, fragment) == origin.tally(before, fragment)
+  }
+}

@@ -3,7 +3,8 @@
 
 import big { Nat }
 import ./last_exits { LastExits }
-import ./overlaps { Overlaps }
+import ./makeup { ends_in, occurrences }
+import ./overlaps { Edge, Overlaps }
 import ./products { Factored, Fraction }
 import ./trees
 
@@ -60,38 +61,179 @@ pub fn Routes.tree_chance(self) -> Fraction {
 // Draws a route, each as likely as any other, and returns the first symbol of each of its edges.
 // It's one of `laps` equal laps, a number that has to divide the copies of every edge.
 pub fn Routes.draw<E>(self, laps: Int, below: fn(Int) -> Int fails E) -> List<u32> fails E {
-  last_exits = @last_exits.draw(@overlaps, below)
-  var exits = List<u32>(), bounds: List<u32> = [0]
-  for node, last in last_exits {
-    first = exits.size
-    for edge in @overlaps.offsets[node]..@overlaps.offsets[node + 1] {
-      exits.grow_by(Int(@overlaps.edges[edge].copies) / laps - Int(last == edge), edge)
-    }
+  claim if succeeds and laps == 1 { spells_all(@overlaps, result) }
 
-    shuffle(edit exits[first..], below)
-    if last is some(edge) { exits.push(edge) }
-    bounds.push(u32(exits.size))
+  var exits = all_exits(@overlaps, laps), firsts = List<u32>(), end = 0
+  spec listed = exits
+  for node, last in @last_exits.draw(@overlaps, below) {
+    invariant is_permutation(exits, listed)
+
+    first = end
+    end += @overlaps.departures(node) / laps
+    firsts.push(u32(first))
+    arrange(edit exits, first, end, last, below)
   }
 
-  follow(@overlaps, exits, bounds)
+  prove every fragment: List<u32> {
+    endings(@overlaps, exits, fragment) == endings(@overlaps, listed, fragment)
+  }
+
+  symbols = follow(@overlaps, exits, firsts)
+  proof makeup.empty_fragment(symbols + @overlaps.origin.word(@overlaps.end))
+  proof makeup.empty_fragment(@overlaps.origin.symbols)
+  symbols
 }
 
-// The Fisher-Yates shuffle.
-fn shuffle<E>(edit items: [u32], below: fn(Int) -> Int fails E) fails E {
-  for at in 1..items.size { items.swap(at, below(at + 1)) }
+// Lists each edge's position once for each of its copies in a lap.
+fn all_exits(overlaps: Overlaps, laps: Int) -> List<u32> {
+  claim if laps == 1 { lists(overlaps, result, overlaps.edges) }
+
+  var exits = List<u32>()
+  for at, edge in overlaps.edges {
+    invariant if laps == 1 { lists(overlaps, exits, overlaps.edges[..at]) }
+
+    spec before = exits
+    exits.grow_by(Int(edge.copies) / laps, u32(at))
+    proof if laps == 1 { one_more_edge(overlaps, before, exits, at) }
+  }
+
+  exits
 }
 
-// Walks from the start, taking each node's exits in order. Those of node n begin at `bounds[n]`.
-fn follow(overlaps: Overlaps, exits: [u32], bounds: [u32]) -> List<u32> {
-  var next = copy bounds, node = overlaps.start, symbols = List<u32>()
-  symbols.reserve(exits.size)
-  for _ in 0..exits.size {
-    if next[node] == bounds[node + 1] { panic("a tree of last exits can't strand the walk") }
-    edge = overlaps.edges[exits[next[node]]]
+// Puts one node's exits in a random order, by the Fisher-Yates shuffle, with `last` at the end.
+fn arrange<E>(edit exits: [u32], first: Size, end: Size, last: u32?, below: fn(Int) -> Int fails E)
+    fails E {
+  claim is_permutation(exits, old exits)
+
+  if last is some(edge) {
+    at = exits[first..end].find(edge) else panic("a node's last exit is one of its own")
+    exits[first + at..end].rotate_left(1)
+  }
+
+  for at in 1..end - first - Int(last is not none) {
+    invariant is_permutation(exits, old exits)
+
+    exits.swap(first + at, first + below(at + 1))
+  }
+}
+
+// Walks from the start, taking each node's exits in order. Those of node n begin at `firsts[n]`.
+//
+// That the walk can't go astray rests on the BEST theorem, which isn't proved here. So each step is
+// checked, and the claim follows from those checks.
+fn follow(overlaps: Overlaps, take exits: List<u32>, take firsts: List<u32>) -> List<u32> {
+  claim if is_joined(overlaps) {
+    spells(overlaps, result + overlaps.origin.word(overlaps.end), overlaps.end, old exits, [])
+  }
+
+  var left = take exits, next = take firsts, node = overlaps.start, symbols = List<u32>()
+  taken = u32(overlaps.edges.size)
+  symbols.reserve(left.size)
+  for step in 0..left.size {
+    invariant left.size == (old exits).size and left.count(exit => exit < taken) <= left.size - step
+    invariant if is_joined(overlaps) {
+      spells(overlaps, symbols + overlaps.origin.word(node), node, old exits, left)
+    }
+
+    slot = next[node]
+    edge = overlaps.edges.get(left[slot]) else panic("a tree of last exits can't strand the walk")
+    if edge.source != node { panic("a tree of last exits can't strand the walk") }
+    proof if is_joined(overlaps) { one_more_step(overlaps, symbols, old exits, left, slot) }
+    left[slot] = taken
     next[node] += 1
     symbols.push(edge.symbol)
     node = edge.target
   }
 
+  if node != overlaps.end { panic("a walk that uses every edge stops at the end") }
+  prove every exit in left { exit >= taken }
+  prove every fragment: List<u32> { endings(overlaps, left, fragment) == 0 }
   symbols
+}
+
+// The rest is for proofs.
+
+// A route and the end node together can stand in for the sequence that the graph describes.
+pub spec fn spells_all(overlaps: Overlaps, route: [u32]) -> Bool {
+  origin = overlaps.origin
+  if overlaps.describes(origin.symbols, origin.length) {
+    makeup.can_replace(route + origin.word(overlaps.end), origin.symbols, origin.length)
+  } else {
+    true
+  }
+}
+
+spec fn is_joined(overlaps: Overlaps) -> Bool {
+  overlaps.origin.word(overlaps.start).size == overlaps.origin.length - 1
+    and every edge in overlaps.edges { overlaps.origin.joins(edge) }
+}
+
+// Counts the exits whose edges end in a fragment.
+spec fn endings(overlaps: Overlaps, exits: [u32], fragment: [u32]) -> Int {
+  exits.count(
+    exit => exit < overlaps.edges.size
+      and ends_in(overlaps.origin.spell(overlaps.edges[exit]), fragment)
+  )
+}
+
+spec fn lists(overlaps: Overlaps, exits: [u32], edges: [Edge]) -> Bool {
+  every fragment: List<u32> {
+    endings(overlaps, exits, fragment) == overlaps.origin.tally(edges, fragment)
+  }
+}
+
+// A walk has spelled `text` and reached `node`, using all of `exits` but those that are `left`.
+spec fn spells(overlaps: Overlaps, text: [u32], node: Int, exits: [u32], left: [u32]) -> Bool {
+  head = overlaps.origin.word(overlaps.start)
+  overlaps.origin.word(node).size == head.size
+    and head.size <= text.size
+    and text[..head.size] == head
+    and every fragment: List<u32> {
+      if fragment.size <= overlaps.origin.length {
+        occurrences(text, fragment) + endings(overlaps, left, fragment)
+          == occurrences(head, fragment) + endings(overlaps, exits, fragment)
+      }
+    }
+}
+
+proof fn one_more_edge(overlaps: Overlaps, before: [u32], after: [u32], at: Int) {
+  require 0 <= at < overlaps.edges.size, lists(overlaps, before, overlaps.edges[..at])
+  require after.size == before.size + overlaps.edges[at].copies, after[..before.size] == before
+  require every exit in after[before.size..] { exit == at }
+  claim lists(overlaps, after, overlaps.edges[..at + 1])
+
+  prove after == before + after[before.size..]
+  prove every fragment: List<u32> {
+    endings(overlaps, after[before.size..], fragment)
+      == overlaps.origin.tally([overlaps.edges[at]], fragment)
+  }
+}
+
+proof fn one_more_step(overlaps: Overlaps, symbols: [u32], exits: [u32], left: [u32], slot: Int) {
+  require is_joined(overlaps),
+    0 <= slot < left.size,
+    left[slot] < overlaps.edges.size <= 0xffff_ffff
+
+  spec edge = overlaps.edges[left[slot]]
+  spec text = symbols + overlaps.origin.word(edge.source)
+  spec longer = symbols + [edge.symbol] + overlaps.origin.word(edge.target)
+  spec fewer = left.with_item_at(slot, u32(overlaps.edges.size))
+
+  require spells(overlaps, text, edge.source, exits, left)
+
+  claim spells(overlaps, longer, edge.target, exits, fewer)
+
+  prove overlaps.origin.joins(edge)
+  prove longer == symbols + overlaps.origin.spell(edge)
+  prove longer[..longer.size - 1] == text
+  prove every fragment: List<u32> {
+    if fragment.size <= overlaps.origin.length {
+      ends_in(longer, fragment) == ends_in(overlaps.origin.spell(edge), fragment)
+    }
+  }
+
+  prove every fragment: List<u32> {
+    endings(overlaps, fewer, fragment)
+      == endings(overlaps, left, fragment) - Int(ends_in(overlaps.origin.spell(edge), fragment))
+  }
 }

@@ -1,0 +1,150 @@
+// What it means to keep a sequence's fragments. This module is only for proofs.
+
+// Counts the places where a fragment ends, including those that overlap.
+pub spec fn occurrences<T: Exact>(symbols: [T], fragment: [T]) -> Int {
+  if symbols.size == 0 { return 0 }
+  occurrences(symbols[..symbols.size - 1], fragment) + Int(ends_in(symbols, fragment))
+}
+
+pub spec fn ends_in<T: Exact>(symbols: [T], fragment: [T]) -> Bool {
+  fragment.size <= symbols.size and identical(symbols[symbols.size - fragment.size..], fragment)
+}
+
+// Every fragment of up to `length` symbols occurs as often in one as in the other.
+pub spec fn is_same(a: [u32], b: [u32], length: Int) -> Bool {
+  a.size == b.size and every fragment: List<u32> {
+    if fragment.size <= length { occurrences(a, fragment) == occurrences(b, fragment) }
+  }
+}
+
+// The two also start and end alike, so that one can take the other's place in a longer sequence.
+pub spec fn can_replace(a: [u32], b: [u32], length: Int) -> Bool {
+  is_same(a, b, length)
+    and 1 <= length <= a.size + 1
+    and a[..length - 1] == b[..length - 1]
+    and a[a.size - length + 1..] == b[b.size - length + 1..]
+}
+
+pub proof fn empty_fragment(symbols: [u32]) { claim occurrences(symbols, []) == symbols.size }
+
+pub proof fn replacing(before: [u32], a: [u32], b: [u32], after: [u32], length: Int) {
+  require can_replace(a, b, length)
+  claim is_same(before + a + after, before + b + after, length)
+
+  prove every fragment: List<u32> {
+    if fragment.size <= length {
+      occurrences(before + a + after, fragment) == occurrences(before + b + after, fragment)
+    }
+  } by {
+    if fragment.size <= length {
+      with_before(before, a, length - 1, fragment)
+      with_before(before, b, length - 1, fragment)
+      with_after(before + a, before + b, after, length, fragment)
+    }
+  }
+}
+
+// A fragment that reaches back into `before` ends in the first `head` symbols.
+proof fn with_before(before: [u32], symbols: [u32], head: Int, fragment: [u32]) {
+  require 0 <= head <= symbols.size, fragment.size <= head + 1
+  claim occurrences(before + symbols, fragment) - occurrences(symbols, fragment)
+    == occurrences(before + symbols[..head], fragment) - occurrences(symbols[..head], fragment)
+  decreases symbols.size
+
+  if symbols.size > head {
+    with_before(before, symbols[..symbols.size - 1], head, fragment)
+    prove ends_in(before + symbols, fragment) == ends_in(symbols, fragment)
+  }
+}
+
+proof fn with_after(a: [u32], b: [u32], after: [u32], length: Int, fragment: [u32]) {
+  require 1 <= length <= a.size + 1, a.size == b.size, fragment.size <= length
+  require a[a.size - length + 1..] == b[b.size - length + 1..]
+  claim occurrences(a + after, fragment) - occurrences(a, fragment)
+    == occurrences(b + after, fragment) - occurrences(b, fragment)
+  decreases after.size
+
+  if after.size > 0 {
+    with_after(a, b, after[..after.size - 1], length, fragment)
+    prove ends_in(a + after, fragment) == ends_in(b + after, fragment)
+  }
+}
+
+// No symbol is listed twice, and each position fits in a label.
+pub spec fn is_alphabet<T: Exact>(alphabet: [T]) -> Bool {
+  alphabet.size <= 1 << 32 and every j in 0..alphabet.size {
+    every i in 0..j { not identical(alphabet[i], alphabet[j]) }
+  }
+}
+
+pub spec fn spells<T: Exact>(labels: [u32], alphabet: [T], symbols: [T]) -> Bool {
+  labels.size == symbols.size and every at, label in labels {
+    label < alphabet.size and identical(alphabet[label], symbols[at])
+  }
+}
+
+// What's kept of the labels is kept of the symbols.
+pub proof fn spelling<T: Exact>(
+  alphabet: [T],
+  a: [u32],
+  b: [u32],
+  a_symbols: [T],
+  b_symbols: [T],
+  length: Int,
+  fragment: [T],
+) {
+  require is_alphabet(alphabet), spells(a, alphabet, a_symbols), spells(b, alphabet, b_symbols)
+  require is_same(a, b, length), fragment.size <= length, fragment.size <= 1 << 48
+  claim occurrences(a_symbols, fragment) == occurrences(b_symbols, fragment)
+
+  if fragment.all(symbol => label_of(alphabet, symbol) is not none) {
+    spec labels = fragment.map(symbol => label_of(alphabet, symbol) else 0)
+    prove spells(labels, alphabet, fragment)
+    known_fragment(alphabet, a, a_symbols, labels, fragment)
+    known_fragment(alphabet, b, b_symbols, labels, fragment)
+  } else {
+    unknown_fragment(alphabet, a, a_symbols, fragment)
+    unknown_fragment(alphabet, b, b_symbols, fragment)
+  }
+}
+
+spec fn label_of<T: Exact>(alphabet: [T], symbol: T) -> u32? {
+  u32.of(try alphabet.find_where(other => identical(other, symbol)))
+}
+
+proof fn known_fragment<T: Exact>(
+  alphabet: [T],
+  labels: [u32],
+  symbols: [T],
+  fragment_labels: [u32],
+  fragment: [T],
+) {
+  require is_alphabet(alphabet),
+    spells(labels, alphabet, symbols),
+    spells(fragment_labels, alphabet, fragment)
+  claim occurrences(symbols, fragment) == occurrences(labels, fragment_labels)
+  decreases labels.size
+
+  if labels.size > 0 {
+    known_fragment(
+      alphabet,
+      labels[..labels.size - 1],
+      symbols[..labels.size - 1],
+      fragment_labels,
+      fragment,
+    )
+    prove ends_in(symbols, fragment) == ends_in(labels, fragment_labels)
+  }
+}
+
+proof fn unknown_fragment<T: Exact>(alphabet: [T], labels: [u32], symbols: [T], fragment: [T]) {
+  require is_alphabet(alphabet), spells(labels, alphabet, symbols)
+  require fragment.any(symbol => label_of(alphabet, symbol) is none)
+  claim occurrences(symbols, fragment) == 0
+  decreases labels.size
+
+  if labels.size > 0 {
+    unknown_fragment(alphabet, labels[..labels.size - 1], symbols[..labels.size - 1], fragment)
+    prove not ends_in(symbols, fragment)
+  }
+}
