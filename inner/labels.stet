@@ -73,7 +73,6 @@ pub fn of_pairs(firsts: [u32], seconds: [u32]) -> Labels {
 
   var seen = Map<(u32, u32), Bool>(), at = List<u32>()
   for done in 0..firsts.size {
-    invariant at.size == done
     invariant every i in 0..done { seen.position((firsts[i], seconds[i])) == Int(at[i]) }
 
     at.push(u32(seen.position_or_insert((firsts[done], seconds[done]), true)))

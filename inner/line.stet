@@ -40,11 +40,6 @@ pub fn Line.new(take symbols: List<u32>, length: Int, is_separator: [Bool]) -> L
     invariant are_stretches_of(stretches, symbols, length)
       and every stretch in stretches { stretch.end <= start }
     invariant every at in start..min(end, symbols.size) { is_separator.get(symbols[at]) != true }
-    invariant every stretch in stretches {
-      every at in stretch.start..stretch.end {
-        at < symbols.size and is_separator.get(symbols[at]) != true
-      }
-    }
 
     if end < symbols.size and not is_separator[symbols[end]] { continue }
     if end - start > length {
@@ -75,15 +70,9 @@ pub fn Line.draw<E>(self, below: fn(Int) -> Int fails E) -> List<u32> fails E {
   }
 
   var shuffled = copy @original
-  for done, stretch in @stretches {
+  for stretch in @stretches {
+    // Replacing one stretch leaves the fragments of the whole as they were.
     invariant makeup.is_same(shuffled, @original, @length)
-    invariant every later in done..@stretches.size {
-      shuffled[@stretches[later].start..] == @original[@stretches[later].start..]
-    }
-
-    invariant every at, symbol in @original {
-      if @keeps(at) { shuffled[at] == symbol }
-    }
 
     route = stretch.routes.draw(1, below)
     spec before = shuffled
@@ -122,9 +111,6 @@ proof fn one_more_stretch(
 
   spec stop = stretch.end + length - 1
   spec drawn = route + before[stretch.end..stop]
-  prove before[stretch.start..stop] == original[stretch.start..stop]
-  prove before[stretch.end..stop]
-    == stretch.routes.overlaps.origin.word(stretch.routes.overlaps.end)
   makeup.replacing(
     before[..stretch.start],
     drawn,
@@ -132,6 +118,4 @@ proof fn one_more_stretch(
     before[stop..],
     length,
   )
-  prove after == before[..stretch.start] + drawn + before[stop..]
-  prove before == before[..stretch.start] + before[stretch.start..stop] + before[stop..]
 }

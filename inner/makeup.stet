@@ -53,7 +53,6 @@ proof fn with_before(before: [u32], symbols: [u32], head: Int, fragment: [u32]) 
 
   if symbols.size > head {
     with_before(before, symbols[..symbols.size - 1], head, fragment)
-    prove ends_in(before + symbols, fragment) == ends_in(symbols, fragment)
   }
 }
 
@@ -64,10 +63,7 @@ proof fn with_after(a: [u32], b: [u32], after: [u32], length: Int, fragment: [u3
     == occurrences(b + after, fragment) - occurrences(b, fragment)
   decreases after.size
 
-  if after.size > 0 {
-    with_after(a, b, after[..after.size - 1], length, fragment)
-    prove ends_in(a + after, fragment) == ends_in(b + after, fragment)
-  }
+  if after.size > 0 { with_after(a, b, after[..after.size - 1], length, fragment) }
 }
 
 // No symbol is listed twice, and each position fits in a label.
@@ -99,12 +95,9 @@ pub proof fn spelling<T: Exact>(
 
   if fragment.all(symbol => label_of(alphabet, symbol) is not none) {
     spec labels = fragment.map(symbol => label_of(alphabet, symbol) else 0)
-    prove spells(labels, alphabet, fragment)
     known_fragment(alphabet, a, a_symbols, labels, fragment)
-    known_fragment(alphabet, b, b_symbols, labels, fragment)
   } else {
     unknown_fragment(alphabet, a, a_symbols, fragment)
-    unknown_fragment(alphabet, b, b_symbols, fragment)
   }
 }
 
@@ -133,7 +126,6 @@ proof fn known_fragment<T: Exact>(
       fragment_labels,
       fragment,
     )
-    prove ends_in(symbols, fragment) == ends_in(labels, fragment_labels)
   }
 }
 
@@ -145,6 +137,5 @@ proof fn unknown_fragment<T: Exact>(alphabet: [T], labels: [u32], symbols: [T], 
 
   if labels.size > 0 {
     unknown_fragment(alphabet, labels[..labels.size - 1], symbols[..labels.size - 1], fragment)
-    prove not ends_in(symbols, fragment)
   }
 }

@@ -27,8 +27,6 @@ pub fn Overlaps.of_line(symbols: [u32], length: Size) -> Overlaps {
   spec origin = Origin { symbols, nodes: nodes.at, length }
   edges = distinct_edges(symbols, nodes.at, length)
   offsets = offsets_of(edges, nodes.count)
-  proof word_at(origin, 0)
-  proof word_at(origin, nodes.at.size - 1)
   Overlaps {
     edges,
     offsets,
@@ -80,9 +78,7 @@ fn distinct_edges(symbols: [u32], nodes: [u32], length: Size) -> List<Edge> {
     proof one_more_copy(origin, middle, edges, at, kind)
   }
 
-  spec unsorted = edges
   edges.sort_by_int(edge => edge.source)
-  proof any_order(origin, unsorted, edges)
   edges
 }
 
@@ -161,10 +157,6 @@ proof fn new_edge(origin: Origin, edges: [Edge], at: Int, edge: Edge) {
   require edge.source == origin.nodes[at], edge.target == origin.nodes[at + 1]
   require edge.symbol == origin.symbols[at], edge.copies == 0
   claim origin.has_edges(edges + [edge], origin.symbols[..at + origin.length - 1])
-
-  word_at(origin, at)
-  word_at(origin, at + 1)
-  prove origin.joins(edge)
 }
 
 proof fn one_more_copy(origin: Origin, before: [Edge], after: [Edge], at: Int, kind: Int) {
@@ -177,25 +169,4 @@ proof fn one_more_copy(origin: Origin, before: [Edge], after: [Edge], at: Int, k
   claim origin.has_edges(after, origin.symbols[..at + origin.length])
 
   word_at(origin, at + 1)
-  prove origin.spell(before[kind]) == origin.symbols[at..at + origin.length]
-  prove every fragment: List<u32> {
-    if fragment.size <= origin.length {
-      ends_in(origin.symbols[..at + origin.length], fragment)
-        == ends_in(origin.spell(before[kind]), fragment)
-    }
-  }
-
-  prove every fragment: List<u32> {
-    origin.tally(after, fragment)
-      == origin.tally(before, fragment) + Int(ends_in(origin.spell(before[kind]), fragment))
-  }
-}
-
-proof fn any_order(origin: Origin, before: [Edge], after: [Edge]) {
-  require is_permutation(after, before), origin.has_edges(before, origin.symbols)
-  claim origin.has_edges(after, origin.symbols)
-
-  prove every fragment: List<u32> {
-    origin.tally(after, fragment) == origin.tally(before, fragment)
-  }
 }

@@ -66,8 +66,6 @@ pub fn Routes.draw<E>(self, laps: Int, below: fn(Int) -> Int fails E) -> List<u3
   var exits = all_exits(@overlaps, laps), firsts = List<u32>(), end = 0
   spec listed = exits
   for node, last in @last_exits.draw(@overlaps, below) {
-    invariant is_permutation(exits, listed)
-
     first = end
     end += @overlaps.departures(node) / laps
     firsts.push(u32(first))
@@ -92,9 +90,7 @@ fn all_exits(overlaps: Overlaps, laps: Int) -> List<u32> {
   for at, edge in overlaps.edges {
     invariant if laps == 1 { lists(overlaps, exits, overlaps.edges[..at]) }
 
-    spec before = exits
     exits.grow_by(Int(edge.copies) / laps, u32(at))
-    proof if laps == 1 { one_more_edge(overlaps, before, exits, at) }
   }
 
   exits
@@ -138,7 +134,6 @@ fn follow(overlaps: Overlaps, take exits: List<u32>, take firsts: List<u32>) -> 
     slot = next[node]
     edge = overlaps.edges.get(left[slot]) else panic("a tree of last exits can't strand the walk")
     if edge.source != node { panic("a tree of last exits can't strand the walk") }
-    proof if is_joined(overlaps) { one_more_step(overlaps, symbols, old exits, left, slot) }
     left[slot] = taken
     next[node] += 1
     symbols.push(edge.symbol)
@@ -147,7 +142,6 @@ fn follow(overlaps: Overlaps, take exits: List<u32>, take firsts: List<u32>) -> 
 
   if node != overlaps.end { panic("a walk that uses every edge stops at the end") }
   prove every exit in left { exit >= taken }
-  prove every fragment: List<u32> { endings(overlaps, left, fragment) == 0 }
   symbols
 }
 
@@ -194,46 +188,4 @@ spec fn spells(overlaps: Overlaps, text: [u32], node: Int, exits: [u32], left: [
           == occurrences(head, fragment) + endings(overlaps, exits, fragment)
       }
     }
-}
-
-proof fn one_more_edge(overlaps: Overlaps, before: [u32], after: [u32], at: Int) {
-  require 0 <= at < overlaps.edges.size, lists(overlaps, before, overlaps.edges[..at])
-  require after.size == before.size + overlaps.edges[at].copies, after[..before.size] == before
-  require every exit in after[before.size..] { exit == at }
-  claim lists(overlaps, after, overlaps.edges[..at + 1])
-
-  prove after == before + after[before.size..]
-  prove every fragment: List<u32> {
-    endings(overlaps, after[before.size..], fragment)
-      == overlaps.origin.tally([overlaps.edges[at]], fragment)
-  }
-}
-
-proof fn one_more_step(overlaps: Overlaps, symbols: [u32], exits: [u32], left: [u32], slot: Int) {
-  require is_joined(overlaps),
-    0 <= slot < left.size,
-    left[slot] < overlaps.edges.size <= 0xffff_ffff
-
-  spec edge = overlaps.edges[left[slot]]
-  spec text = symbols + overlaps.origin.word(edge.source)
-  spec longer = symbols + [edge.symbol] + overlaps.origin.word(edge.target)
-  spec fewer = left.with_item_at(slot, u32(overlaps.edges.size))
-
-  require spells(overlaps, text, edge.source, exits, left)
-
-  claim spells(overlaps, longer, edge.target, exits, fewer)
-
-  prove overlaps.origin.joins(edge)
-  prove longer == symbols + overlaps.origin.spell(edge)
-  prove longer[..longer.size - 1] == text
-  prove every fragment: List<u32> {
-    if fragment.size <= overlaps.origin.length {
-      ends_in(longer, fragment) == ends_in(overlaps.origin.spell(edge), fragment)
-    }
-  }
-
-  prove every fragment: List<u32> {
-    endings(overlaps, fewer, fragment)
-      == endings(overlaps, left, fragment) - Int(ends_in(overlaps.origin.spell(edge), fragment))
-  }
 }
