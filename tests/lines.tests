@@ -30,6 +30,17 @@ test "the count of a short word is the number of words that qualify" {
   }
 }
 
+test "the count of a word whose alphabet drifts is the one that a search finds" (seed: u32) {
+  // The drift gives the graph several blocks, and nodes that are never seen again.
+  var rng = random.new(seed)
+  length = rng.between(2, 3)
+  word = List.filled_by(12 * length - 4, at => u8(at / 10 * 2 + rng.below(7 - length)))
+  expected = model.count_by_search(word, length)
+  shuffler = Shuffler<u8>.new(word, length)
+  expect shuffler.count() == Nat.from_u64(u64(expected))
+  expect shuffler.has_only_original() == (expected == 1)
+}
+
 // Returns a word in which each fragment of `length` symbols occurs once, by Martin's rule.
 fn de_bruijn_word(symbols: u8, length: Size) -> List<u8> {
   var word = List.filled(length, u8(0)), seen = Set.of([word]), symbol = symbols

@@ -70,3 +70,26 @@ pub fn pinned_ring_groups(alphabet: Str, size: Size, length: Size) -> List<List<
     })
     .values()
 }
+
+// Counts a word's shuffles by growing every possible one from its start, a symbol at a time. This
+// reaches longer words and larger alphabets than `groups` can.
+pub fn count_by_search(word: [u8], length: Size) -> Int {
+  var unused = Map<List<u8>, Int>(), start = copy word[..length - 1]
+  for at in 0..=word.size - length { unused.increment(word[at..at + length]) }
+  completions(edit start, edit unused, word.size)
+}
+
+fn completions(edit word: List<u8>, edit unused: Map<List<u8>, Int>, size: Size) -> Int {
+  if word.size == size { return 1 }
+  var total = 0
+  for fragment in unused.keys() {
+    if unused[fragment] == 0 or not word.ends_with(fragment[..fragment.size - 1]) { continue }
+    unused[fragment] -= 1
+    word.push(fragment[fragment.size - 1])
+    total += completions(edit word, edit unused, size)
+    _ = word.pop()
+    unused[fragment] += 1
+  }
+
+  total
+}
