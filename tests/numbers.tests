@@ -1,0 +1,84 @@
+// How a draw uses a caller's random numbers.
+
+import fragments { OnlyOriginal, Shuffler }
+import random
+import runtime
+import sim
+import tasks
+
+// Between them, these ask for numbers for a tree, an order of exits, a count of laps and a
+// rotation. The odds of the long ring's laps take more than 32 bits.
+table Sample  | word: Str              | length: Int                   | circular: Bool {
+  letters     | "abcabd"               | 1                             | false
+  line        | "abcbacabcacbbac"      | 2                             | false
+  stretches   | "abacabca|cc|bcbabcab" | 2                             | false
+  ring        | "aabbababbbaabaaab"    | 3                             | true
+  pinned_ring | "acabca|bcbabcab|ab"   | 2                             | true
+  short_laps  | "aabbaabb"             | 1                             | true
+  long_laps   | "aabcacbbaabcacbbaabcacbbaabcacbbaabcacbbaabcacbb" | 2 | true
+}
+
+fn Sample.shuffler(self) -> Shuffler<u8> { Shuffler<u8>.new(@word, @length, "|", @circular) }
+
+type RanOut { after: Int }
+
+// Returns how many numbers a draw asks for, if they come from this seed.
+fn requests(sample: Sample, seed: Int) -> Int {
+  var rng = random.new(seed), asked = 0
+  _ = sample.shuffler().draw_with(n => {
+    asked += 1
+    rng.below(n)
+  })
+
+  asked
+}
+
+test "wherever `below` fails, the draw fails in the same way, and asks for nothing more" {
+  sample = each(Sample.all)
+  shuffler = sample.shuffler()
+  for supply in 0..requests(sample, 1) {
+    var rng = random.new(1), asked = 0
+    expect shuffler.draw_with(n => {
+      asked += 1
+      if asked > supply { fail RanOut { after: supply } }
+      rng.below(n)
+    }) fails RanOut { after: supply }
+
+    expect asked == supply + 1
+  }
+
+  // The failures left nothing behind.
+  var first = random.new(2), second = random.new(2)
+  expect shuffler.draw(edit first) == sample.shuffler().draw(edit second)
+}
+
+test "`below` isn't called when there's only the original" {
+  shuffler = Shuffler<u8>.new("abab", 2, circular: each(false, true))
+  expect shuffler.draw_with(_ => fail RanOut { after: 0 }) fails OnlyOriginal {}
+}
+
+// Answers one request with n or -1, and returns the message if the draw panics.
+fn panic_at(sample: Sample, request: Int, is_too_large: Bool) -> Text? {
+  _ = tasks.isolated(() => {
+    var rng = random.new(1), asked = 0
+    sample.shuffler().draw_with(n => {
+      asked += 1
+      if asked != request { rng.below(n) } else if is_too_large { n } else { -1 }
+    })
+  }) catch tasks.StopReport { reason: :panic, .. } {
+    return (try runtime.last_stop()).message
+  }
+
+  none
+}
+
+test "a number that's just out of range panics, whichever request it answers" {
+  sample = each(Sample.all)
+  is_too_large = each(false, true)
+  last = requests(sample, 1)
+  sim.allow_panics(last)
+  for request in 1..=last {
+    expect panic_at(sample, request, is_too_large)
+      == "`below(n)` returned a number outside 0 to n - 1"
+  }
+}
