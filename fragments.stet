@@ -42,7 +42,7 @@ pub fn shuffle<T: Key + Copy + Owned>(
   edit rng: random.Rng,
   separators: [T] = [],
   circular: Bool = false,
-) -> List<T> fails InvalidInput | OnlyOriginal {
+) -> List<T> fails InvalidInput | OnlyOriginal uses nothing {
   claim if succeeds and not circular { has_same_fragments(result, symbols, length) }
   claim if succeeds {
     every at, symbol in symbols {
@@ -61,7 +61,7 @@ pub fn shuffle_text(
   edit rng: random.Rng,
   separators: Str = "",
   circular: Bool = false,
-) -> Text fails InvalidInput | OnlyOriginal {
+) -> Text fails InvalidInput | OnlyOriginal uses nothing {
   Text.from_chars(shuffle(text.char_list(), length, edit rng, separators.char_list(), circular))
 }
 
@@ -168,7 +168,7 @@ pub fn Shuffler.draw(self, edit rng: random.Rng) -> List<T> fails OnlyOriginal {
 // equally likely. A number outside that range panics, and numbers that aren't random, such as all
 // zeros, may keep a draw from ending. If `below` fails, the draw fails in the same way.
 pub fn Shuffler.draw_with<T, E>(self, below: fn(Int) -> Int fails E) -> List<T>
-    fails OnlyOriginal | E {
+    fails OnlyOriginal | E uses nothing {
   claim if @has_only_original() { fails OnlyOriginal }
   claim if succeeds {
     every symbols: List<T> {

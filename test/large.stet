@@ -24,7 +24,14 @@ fn tally(symbols: [u8], length: Size, circular: Bool) -> List<Int> {
   counts
 }
 
-fn check(name: Str, symbols: [u8], length: Size, circular: Bool) {
+fn checksum(symbols: [u8]) -> Int {
+  var total = 0
+  for symbol in symbols { total = (total * 5 + symbol) % 1_000_000_007 }
+  total
+}
+
+// `recorded` is the checksum of the shuffle that the package's first version drew from this seed.
+fn check(name: Str, symbols: [u8], length: Size, circular: Bool, recorded: Int) {
   var rng = random.new(2)
   shuffled = Shuffler<u8>.new(symbols, length, [separator], circular).draw(edit rng)
   if shuffled == symbols { fail Mismatch { what: "{name}: nothing moved" } }
@@ -39,15 +46,21 @@ fn check(name: Str, symbols: [u8], length: Size, circular: Bool) {
       fail Mismatch { what: "{name}: a separator moved at {at}" }
     }
   }
+
+  if checksum(shuffled) != recorded {
+    fail Mismatch {
+      what: "{name}: the seed gave another shuffle, with checksum {checksum(shuffled)}",
+    }
+  }
 }
 
 fn main() {
   var rng = random.new(1)
   plain = List.filled_by(size, _ => u8(rng.below(4)))
   divided = plain.map(symbol => if rng.below(200) == 0 { separator } else { symbol })
-  check("line", plain, 8, circular: false)
-  check("ring of six laps", plain[..size / 6].repeat(6), 3, circular: true)
-  check("ring with separators", divided, 3, circular: true)
+  check("line", plain, 8, circular: false, recorded: 598659195)
+  check("ring of six laps", plain[..size / 6].repeat(6), 3, circular: true, recorded: 812184166)
+  check("ring with separators", divided, 3, circular: true, recorded: 88287367)
 
   // Every node has all four exits, so about log2(4) bits of each symbol are free.
   bits = Shuffler<u8>.new(plain, 4).count().bit_length()

@@ -1,6 +1,6 @@
 // How a draw uses a caller's random numbers.
 
-import fragments { OnlyOriginal, Shuffler }
+import fragments { OnlyOriginal, Shuffler, shuffle, shuffle_text }
 import random
 import runtime
 import sim
@@ -19,6 +19,56 @@ table Sample  | word: Str              | length: Int                   | circula
 }
 
 fn Sample.shuffler(self) -> Shuffler<u8> { Shuffler<u8>.new(@word, @length, "|", @circular) }
+
+// Draws twice from one seed.
+fn Sample.seeded(self) -> Text {
+  var rng = random.new(2027)
+  List.filled_by(2, _ => @shuffler().draw(edit rng).utf8_lossy()).join(" ")
+}
+
+// These were recorded from the first version of the package. A change that alters them also alters
+// the results that users have published with a seed.
+test "a seed gives the shuffles that it always has" {
+  expect Sample.letters.seeded() == "baadbc cbbada"
+  expect Sample.line.seeded() == "abcbbabacacacbc acbacbcababbcac"
+  expect Sample.stretches.seeded() == "ababcaca|cc|bcbcabab acababca|cc|bcbabcab"
+  expect Sample.ring.seeded() == "aabaabaaabbabbbab bbbaaabaababaabba"
+  expect Sample.pinned_ring.seeded() == "abcaca|bcbcabab|ab acabca|babcbcab|ab"
+  expect Sample.short_laps.seeded() == "aaabbbab abbabaab"
+  expect Sample.long_laps.seeded().words().list() == [
+    "aabcacacaacabbbcbabcbacabbcbbaacabbcbacbbaaabcba",
+    "bacbbbabbacaaabcbcabacbaacacbbbcaaaacabcbcababbc",
+  ]
+}
+
+test "every way to draw gives the same shuffles, and uses up the same numbers" (seed: u64) {
+  for sample in Sample.all {
+    (word, length, circular) = (sample.word, sample.length, sample.circular)
+    reused = sample.shuffler()
+    var rngs = List.filled(4, random.new(seed))
+    for _ in 0..3 {
+      expected = shuffle(word.bytes, length, edit rngs[0], "|", circular)
+      expect shuffle_text(word, length, edit rngs[1], "|", circular).bytes == expected
+      expect reused.draw(edit rngs[2]) == expected
+      expect reused.draw_with(n => rngs[3].below(n)) == expected
+      _ = reused.count()
+    }
+
+    expect List.filled_by(4, at => rngs[at].next()).chunks_by(next => next).size == 1
+  }
+}
+
+test "a shuffle doesn't depend on how symbols sort or hash, or separators are listed" (seed: u64) {
+  for sample in Sample.all {
+    var first = random.new(seed), second = random.new(seed)
+    words = sample.word.bytes.map(symbol => renamed(symbol, seed))
+    separators: List<Text> = ["unused", renamed('|', seed), renamed('|', seed)]
+    expect shuffle(words, sample.length, edit first, separators, sample.circular)
+      == sample.shuffler().draw(edit second).map(symbol => renamed(symbol, seed))
+  }
+}
+
+fn renamed(symbol: u8, seed: u64) -> Text { "{u64(symbol) ^ seed}" }
 
 type RanOut { after: Int }
 
