@@ -3,6 +3,7 @@ import fragments { OnlyOriginal, Shuffler }
 import random
 import ./chances
 import ./model
+import ./walks { Walks }
 
 test "a short ring is counted, refused and drawn as the model says, in every rotation" {
   (alphabet, largest) = each(("ab", 12), ("abc", 7))
@@ -22,6 +23,55 @@ test "a short ring is counted, refused and drawn as the model says, in every rot
       }
     }
   }
+}
+
+test "the two models count short rings alike" {
+  (alphabet, size, length) = each(("ab", 8, 1), ("ab", 12, 3), ("abc", 6, 2))
+  for group in model.ring_groups(alphabet, size, length) {
+    var walks = Walks.of_ring(group[0], length)
+    expect walks.rings() == group.size
+  }
+}
+
+test "a ring of many laps is counted as the model says" {
+  // The numbers of laps include primes, their squares and cubes, and products of two and three.
+  (lap, length, most_laps) = each(
+    ("ab", 1, 64),
+    ("abc", 1, 16),
+    ("aab", 2, 40),
+    ("aaabb", 3, 30),
+    ("aabb", 2, 30),
+    ("abacb", 2, 12),
+    ("aababb", 3, 9),
+    ("aababbabb", 5, 30),
+  )
+  for laps in 1..=most_laps {
+    word = lap.bytes.repeat(laps)
+    var walks = Walks.of_ring(word, length)
+    expected = walks.rings()
+    shuffler = Shuffler<u8>.new(word, length, circular: true)
+    expect shuffler.count().decimal() == "{expected}"
+    expect shuffler.has_only_original() == (expected == 1)
+  }
+}
+
+test "necklaces with as many black beads as white have their published counts" {
+  // This is sequence A003239 of the OEIS.
+  (each_color, expected) = each((8, 810), (9, 2_704), (12, 112_720), (16, 18_784_170))
+  shuffler = Shuffler<u8>.new("ab".repeat(each_color), 1, circular: true)
+  expect shuffler.count() == Nat.from_u64(u64(expected))
+}
+
+test "the count of a ring of up to 24 symbols is the model's" (seed: u32) {
+  var rng = random.new(seed)
+  laps = rng.between(1, 3)
+  length = rng.between(2, 5)
+  word = List.filled_by(rng.between(10, 24) / laps, _ => u8(rng.below(3))).repeat(laps)
+  var walks = Walks.of_ring(word, length)
+  expected = walks.rings()
+  shuffler = Shuffler<u8>.new(word, length, circular: true)
+  expect shuffler.count().decimal() == "{expected}"
+  expect shuffler.has_only_original() == (expected == 1)
 }
 
 test "every ring is equally likely, even one that repeats itself, and so is each rotation of it" {
