@@ -1,23 +1,28 @@
 // Works out the exact chance of each result of a draw, by trying every answer to each of its
 // requests for a random number.
 
-import fragments { Shuffler }
+import fragments { OnlyOriginal, Shuffler }
 
-type TapeEnded { choices: Int }
+pub type TapeEnded { choices: Int }
+
+// The answers for one run of a draw.
+pub type Tape { answers: List<Int>, used: Size = 0 }
+
+pub fn Tape.below(edit self, choices: Int) -> Int {
+  @used += 1
+  @answers.get(@used - 1) else fail TapeEnded { choices }
+}
 
 // A draw may wander for any number of steps, so runs that are less likely than this are dropped.
 const negligible = 0.000_001
 
-fn chances(shuffler: Shuffler<u8>) -> Map<List<u8>, F64> {
-  var found = Map<List<u8>, F64>(), tapes: List<(List<Int>, F64)> = [([], 1.0)]
-  while tapes.pop() is some((tape, chance)) {
-    var used = 0
-    word = shuffler.draw_with(choices => {
-      used += 1
-      tape.get(used - 1) else fail TapeEnded { choices }
-    }) catch TapeEnded { choices } {
+pub fn of(draw: fn(edit Tape) -> List<u8> fails TapeEnded) -> Map<List<u8>, F64> {
+  var found = Map<List<u8>, F64>(), runs: List<(List<Int>, F64)> = [([], 1.0)]
+  while runs.pop() is some((answers, chance)) {
+    var tape = Tape { answers }
+    word = draw(edit tape) catch TapeEnded { choices } {
       if chance < negligible { continue }
-      for answer in 0..choices { tapes.push((tape + [answer], chance / F64(choices))) }
+      for answer in 0..choices { runs.push((answers + [answer], chance / F64(choices))) }
       continue
     }
 
@@ -27,12 +32,21 @@ fn chances(shuffler: Shuffler<u8>) -> Map<List<u8>, F64> {
   found
 }
 
-// Returns true if a draw gives only these words, with these chances. No word may get more than its
+// Returns true if only these words were found, with these chances. No word may get more than its
 // share, and all that it may lack is the little that was dropped.
-pub fn are(shuffler: Shuffler<u8>, shares: Map<List<u8>, F64>) -> Bool {
-  found = chances(shuffler)
+pub fn agree(found: Map<List<u8>, F64>, shares: Map<List<u8>, F64>) -> Bool {
   found.keys().sorted() == shares.keys().sorted()
     and found.all((word, chance) => 0.999 < chance / shares[word] < 1.000_000_001)
+}
+
+pub fn of_draw(shuffler: Shuffler<u8>) -> Map<List<u8>, F64> {
+  of((edit tape) => {
+    shuffler.draw_with(n => tape.below(n)) catch OnlyOriginal(_) { panic("there are no others") }
+  })
+}
+
+pub fn are(shuffler: Shuffler<u8>, shares: Map<List<u8>, F64>) -> Bool {
+  agree(of_draw(shuffler), shares)
 }
 
 pub fn is_uniform_over(shuffler: Shuffler<u8>, words: [List<u8>]) -> Bool {

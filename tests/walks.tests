@@ -26,15 +26,36 @@ fn Walks.completions(edit self, overlap: [u8], left: [Int]) -> i128 {
   if @known.get(key) is some(total) { return total }
 
   var total: i128 = 0
-  for kind in 0..left.size {
-    if left[kind] == 0 or not @fragments[kind].starts_with(overlap) { continue }
-    var rest = copy left
-    rest[kind] -= 1
-    total += @completions(@fragments[kind][1..].list(), rest)
-  }
-
+  for kind in 0..left.size { total += @completions_by(kind, overlap, left) }
   @known[key] = total
   total
+}
+
+// The same, for just those whose next fragment is of this kind.
+fn Walks.completions_by(edit self, kind: Size, overlap: [u8], left: [Int]) -> i128 {
+  if left[kind] == 0 or not @fragments[kind].starts_with(overlap) { return 0 }
+  var rest = copy left
+  rest[kind] -= 1
+  @completions(@fragments[kind][1..].list(), rest)
+}
+
+// Puts all the words that start as this one does in a row. Returns how many come before it, and
+// how many there are.
+pub fn Walks.rank(edit self, word: [u8]) -> (i128, i128) {
+  length = @fragments[0].size
+  var left = copy @copies, before: i128 = 0
+  total = @completions(word[..length - 1], left)
+  for at in 0..=word.size - length {
+    kind = @fragments.find(word[at..at + length].list()) else panic("the word has a new fragment")
+    for earlier in 0..kind {
+      before += @completions_by(earlier, word[at..at + length - 1], left)
+    }
+
+    if left[kind] == 0 { panic("the word has a fragment too often") }
+    left[kind] -= 1
+  }
+
+  (before, total)
 }
 
 // Counts the words that have the ring's fragments and are made of `laps` equal laps. Each rotation
