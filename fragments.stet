@@ -10,9 +10,10 @@ pub module
 import big { Nat }
 import random
 import ./inner/labels
-import ./inner/line { Line }
-import ./inner/makeup { occurrences }
+import ./inner/line { Line, separator_places }
+import ./inner/makeup
 import ./inner/ring { Ring }
+import ./inner/rules
 
 // The most symbols that a sequence can have, which is the most edges that a graph can.
 pub const max_symbols = 1 << 30
@@ -43,6 +44,10 @@ pub fn shuffle<T: Key + Copy + Owned>(
   separators: [T] = [],
   circular: Bool = false,
 ) -> List<T> fails InvalidInput | OnlyOriginal uses nothing {
+  claim if succeeds {
+    request_for(symbols, length, separators, circular).allows(result)
+  }
+
   claim if succeeds and not circular { has_same_fragments(result, symbols, length) }
   claim if succeeds {
     every at, symbol in symbols {
@@ -50,7 +55,13 @@ pub fn shuffle<T: Key + Copy + Owned>(
     }
   }
 
-  Shuffler<T>.new(symbols, length, separators, circular).draw(edit rng)
+  shuffler = Shuffler<T>.new(symbols, length, separators, circular)
+  shuffled = shuffler.draw(edit rng)
+  proof if not circular {
+    rules.whole_is_same(shuffled, symbols, length, shuffler.request.fixed)
+  }
+
+  shuffled
 }
 
 // Like `shuffle`, with each Char of a text as a symbol, and each Char of `separators` as a
@@ -67,7 +78,13 @@ pub fn shuffle_text(
 
 // A sequence that's ready to be shuffled any number of times. Inside it, each symbol is its
 // position in the alphabet.
-pub type Shuffler<T: Key + Copy + Owned> { alphabet: List<T>, shape: Shape }
+pub type Shuffler<T: Key + Copy + Owned> {
+  alphabet: List<T>,
+  shape: Shape,
+  pub readonly request: ProofOnly<Request<T>>,
+  labeled: ProofOnly<Request<u32>>,
+}
+  claim rules.is_spelling(@labeled, @alphabet, @request) and @shape.serves(@labeled)
 
 // A ring that has a separator is a line, once it's turned left by `turn` to start with one.
 type Shape = only_original | line(Line, turn: Size) | ring(Ring)
@@ -86,11 +103,8 @@ pub fn Shuffler.new(
   circular: Bool = false,
 ) -> Shuffler<T> fails InvalidInput {
   claim fails == (length < 1 or symbols.size > max_symbols)
-  claim if succeeds and not circular { result.is_line_of(symbols, length) }
   claim if succeeds {
-    every at, symbol in symbols {
-      if separators.has(symbol) { result.fixes(at, symbol) }
-    }
+    identical(result.request, request_for(symbols, length, separators, circular))
   }
 
   if length < 1 { fail :length_below_one(length) }
@@ -99,19 +113,16 @@ pub fn Shuffler.new(
   (labeled, alphabet) = labels.of_symbols(symbols)
   fixed = Set.of(separators)
   is_separator = alphabet.map(symbol => fixed.has(symbol))
-  Shuffler { alphabet, shape: shape_of(labeled.at, length, is_separator, circular) }
+  spec request = request_for(symbols, length, separators, circular)
+  spec in_labels = Request { symbols: labeled.at, length, fixed: request.fixed, circular }
+  prove request.fixed == separator_places(labeled.at, is_separator)
+  shape = shape_of(labeled.at, length, is_separator, circular)
+  Shuffler { alphabet, shape, request: proof_only(request), labeled: proof_only(in_labels) }
 }
 
 fn shape_of(take symbols: List<u32>, length: Int, is_separator: [Bool], circular: Bool) -> Shape {
-  claim circular
-    or result is :only_original
-    or (result is :line(line, turn)
-      and turn == 0
-      and line.original == old symbols
-      and line.length == length)
-  claim every at, symbol in old symbols {
-    if is_separator.get(symbol) == true { result.fixes(at, symbol) }
-  }
+  spec fixed = separator_places(old symbols, is_separator)
+  claim result.serves(Request { symbols: old symbols, length, fixed, circular })
 
   var turned = take symbols, turn = 0
   if circular {
@@ -145,21 +156,7 @@ pub fn Shuffler.count(self) -> Nat {
 // A ring with no separator comes back in a random rotation.
 pub fn Shuffler.draw(self, edit rng: random.Rng) -> List<T> fails OnlyOriginal {
   claim fails == @has_only_original()
-  claim if succeeds {
-    every symbols: List<T> {
-      every length: Int {
-        if @is_line_of(symbols, length) { has_same_fragments(result, symbols, length) }
-      }
-    }
-  }
-
-  claim if succeeds {
-    every at: Int {
-      every symbol: T {
-        if @fixes(at, symbol) { result.get(at) == symbol }
-      }
-    }
-  }
+  claim if succeeds { @request.allows(result) }
 
   @draw_with(n => rng.below(n))
 }
@@ -170,47 +167,24 @@ pub fn Shuffler.draw(self, edit rng: random.Rng) -> List<T> fails OnlyOriginal {
 pub fn Shuffler.draw_with<T, E>(self, below: fn(Int) -> Int fails E) -> List<T>
     fails OnlyOriginal | E uses nothing {
   claim if @has_only_original() { fails OnlyOriginal }
-  claim if succeeds {
-    every symbols: List<T> {
-      every length: Int {
-        if @is_line_of(symbols, length) { has_same_fragments(result, symbols, length) }
-      }
-    }
-  }
-
-  claim if succeeds {
-    every at: Int {
-      every symbol: T {
-        if @fixes(at, symbol) { result.get(at) == symbol }
-      }
-    }
-  }
+  claim if succeeds { @request.allows(result) }
 
   shuffled = match @shape {
     :only_original => fail OnlyOriginal {}
     :ring(ring) => ring.draw(n => checked_below(n, below))
     :line(line, turn) => {
       var turned = line.draw(n => checked_below(n, below))
+      spec straight = turned
       turned.rotate_right(turn)
+      prove rules.turned(turned, turn) == straight
+      proof rules.turning_back(@labeled, turned)
       turned
     }
   }
 
+  prove @labeled.allows(shuffled)
   drawn = shuffled.map(label => @alphabet[label])
-  prove every symbols: List<T> {
-    every length: Int {
-      every fragment: List<T> {
-        if @is_line_of(symbols, length) and fragment.size <= length {
-          occurrences(drawn, fragment) == occurrences(symbols, fragment)
-        }
-      }
-    }
-  } by {
-    if @shape is :line(line, _) and @is_line_of(symbols, length) and fragment.size <= length {
-      makeup.spelling(@alphabet, shuffled, line.original, drawn, symbols, length, fragment)
-    }
-  }
-
+  proof rules.spelling(@labeled, @alphabet, @request, shuffled, drawn)
   drawn
 }
 
@@ -222,40 +196,31 @@ fn checked_below<E>(n: Int, below: fn(Int) -> Int fails E) -> Int fails E {
 
 // The rest is for proofs.
 
+pub type Request<T> = rules.Request<T>
+
+pub spec fn request_for<T: Key + Copy + Owned>(
+  symbols: [T],
+  length: Int,
+  separators: [T],
+  circular: Bool,
+) -> Request<T> {
+  Request { symbols, length, fixed: symbols.map(symbol => separators.has(symbol)), circular }
+}
+
 // Every fragment of up to `length` symbols occurs as often in one as in the other.
 pub spec fn has_same_fragments<T: Key + Copy + Owned>(a: [T], b: [T], length: Int) -> Bool {
-  a.size == b.size and every fragment: List<T> {
-    if fragment.size <= length { occurrences(a, fragment) == occurrences(b, fragment) }
-  }
+  makeup.is_same(a, b, length)
 }
 
-// Any draw that succeeds is a shuffle of this sequence, which isn't circular.
-pub spec fn Shuffler.is_line_of(self, symbols: [T], length: Int) -> Bool {
-  match @shape {
+// This shape was made for the request.
+spec fn Shape.serves(self, request: Request<u32>) -> Bool {
+  request.fixed.size == request.symbols.size and match self {
     :only_original => true
-    :ring(_) => false
-    :line(line, turn) => turn == 0
-      and line.length == length
-      and makeup.is_alphabet(@alphabet)
-      and makeup.spells(line.original, @alphabet, symbols)
-  }
-}
-
-// Every draw that succeeds has `symbol` at this position.
-pub spec fn Shuffler.fixes(self, at: Int, symbol: T) -> Bool {
-  any label in 0..@alphabet.size { @alphabet[label] == symbol and @shape.fixes(at, label) }
-}
-
-spec fn Shape.fixes(self, at: Int, label: Int) -> Bool {
-  match self {
-    :only_original => true
-    :ring(_) => false
-    :line(line, turn) => {
-      turned = if at >= turn { at - turn } else { at - turn + line.original.size }
-      0 <= at < line.original.size
-        and 0 <= turned < line.original.size
-        and line.keeps(turned)
-        and line.original[turned] == label
-    }
+    :ring(_) => request.is_free_ring()
+    :line(line, turn) => not request.is_free_ring()
+      and turn == request.turn()
+      and line.length == request.length
+      and line.original == rules.turned(request.symbols, turn)
+      and line.fixed == rules.turned(request.fixed, turn)
   }
 }

@@ -4,42 +4,37 @@
 // reach across a separator are kept too.
 
 import big { Nat }
-import ./makeup
 import ./overlaps { Overlaps }
 import ./products
+import ./rules { is_line_shuffle }
 import ./routes { Routes, spells_all }
 
 // Only the stretches that have more than one shuffle are listed.
 pub type Line {
   pub readonly original: List<u32>,
   pub readonly length: ProofOnly<Int>,
+  pub readonly fixed: ProofOnly<List<Bool>>,
   stretches: List<Stretch>,
 }
-  claim are_stretches_of(@stretches, @original, @length)
+  claim @fixed.size == @original.size and are_stretches_of(@stretches, @original, @length, @fixed)
 
 // A route spells the symbols in `start..end`. The last `length - 1` of the stretch come after that.
 // They spell the end node, which every route shares.
 type Stretch { start: Size, end: Size, routes: Routes }
 
-// No draw changes the symbol at this position.
-pub spec fn Line.keeps(self, at: Int) -> Bool {
-  every stretch in @stretches { not (stretch.start <= at < stretch.end) }
-}
-
 // `is_separator` has an item for each symbol of the alphabet.
 pub fn Line.new(take symbols: List<u32>, length: Int, is_separator: [Bool]) -> Line {
   require length >= 1
   claim result.original == old symbols and result.length == length
-  claim every at, symbol in result.original {
-    if is_separator.get(symbol) == true { result.keeps(at) }
-  }
+  claim result.fixed == separator_places(old symbols, is_separator)
 
+  spec fixed = separator_places(symbols, is_separator)
   var stretches = List<Stretch>(), start = 0
   for end in 0..symbols.size + 1 {
     invariant 0 <= start <= end
-    invariant are_stretches_of(stretches, symbols, length)
+    invariant are_stretches_of(stretches, symbols, length, fixed)
       and every stretch in stretches { stretch.end <= start }
-    invariant every at in start..min(end, symbols.size) { is_separator.get(symbols[at]) != true }
+    invariant every at in start..min(end, symbols.size) { not fixed[at] }
 
     if end < symbols.size and not is_separator[symbols[end]] { continue }
     if end - start > length {
@@ -52,7 +47,7 @@ pub fn Line.new(take symbols: List<u32>, length: Int, is_separator: [Bool]) -> L
     start = end + 1
   }
 
-  Line { original: symbols, length: proof_only(length), stretches }
+  Line { original: symbols, length: proof_only(length), fixed: proof_only(fixed), stretches }
 }
 
 pub fn Line.has_several(self) -> Bool { not @stretches.is_empty() }
@@ -62,60 +57,61 @@ pub fn Line.count(self) -> Nat {
 }
 
 pub fn Line.draw<E>(self, below: fn(Int) -> Int fails E) -> List<u32> fails E {
-  claim if succeeds { makeup.is_same(result, @original, @length) }
-  claim if succeeds {
-    every at, symbol in @original {
-      if @keeps(at) { result[at] == symbol }
-    }
-  }
+  claim if succeeds { is_line_shuffle(result, @original, @length, @fixed) }
 
   var shuffled = copy @original
   for stretch in @stretches {
-    // Replacing one stretch leaves the fragments of the whole as they were.
-    invariant makeup.is_same(shuffled, @original, @length)
+    invariant is_line_shuffle(shuffled, @original, @length, @fixed)
 
     route = stretch.routes.draw(1, below)
     spec before = shuffled
     shuffled[stretch.start..stretch.end].copy_from(route)
-    proof one_more_stretch(@original, @length, stretch, route, before, shuffled)
+    proof one_more_stretch(@original, @length, @fixed, stretch, route, before, shuffled)
   }
 
   shuffled
 }
 
-spec fn are_stretches_of(stretches: [Stretch], symbols: [u32], length: Int) -> Bool {
-  (every stretch in stretches { stretch.is_in(symbols, length) }) and every j in 0..stretches.size {
-    every i in 0..j { stretches[i].end <= stretches[j].start }
-  }
+// The rest is for proofs.
+
+pub spec fn separator_places(symbols: [u32], is_separator: [Bool]) -> [Bool] {
+  symbols.map(symbol => is_separator.get(symbol) == true)
 }
 
-spec fn Stretch.is_in(self, symbols: [u32], length: Int) -> Bool {
+spec fn are_stretches_of(stretches: [Stretch], symbols: [u32], length: Int, fixed: [Bool]) -> Bool {
+  (every stretch in stretches { stretch.is_in(symbols, length, fixed) })
+    and every j in 0..stretches.size {
+      every i in 0..j { stretches[i].end <= stretches[j].start }
+    }
+}
+
+spec fn Stretch.is_in(self, symbols: [u32], length: Int, fixed: [Bool]) -> Bool {
   1 <= length
+    and fixed.size == symbols.size
     and @start <= @end <= symbols.size - length + 1
     and @routes.overlaps.describes(symbols[@start..@end + length - 1], length)
+    and every at in @start..@end + length - 1 { not fixed[at] }
 }
 
 proof fn one_more_stretch(
   original: [u32],
   length: Int,
+  fixed: [Bool],
   stretch: Stretch,
   route: [u32],
   before: [u32],
   after: [u32],
 ) {
-  require stretch.is_in(original, length), spells_all(stretch.routes.overlaps, route)
-  require makeup.is_same(before, original, length),
+  require stretch.is_in(original, length, fixed), spells_all(stretch.routes.overlaps, route)
+  require is_line_shuffle(before, original, length, fixed),
     before[stretch.start..] == original[stretch.start..]
   require after == before[..stretch.start] + route + before[stretch.end..]
-  claim makeup.is_same(after, original, length)
+  claim is_line_shuffle(after, original, length, fixed)
 
   spec stop = stretch.end + length - 1
-  spec drawn = route + before[stretch.end..stop]
-  makeup.replacing(
-    before[..stretch.start],
-    drawn,
-    before[stretch.start..stop],
-    before[stop..],
-    length,
-  )
+  prove route.size == stretch.end - stretch.start
+  prove before[stretch.start..stop] == original[stretch.start..stop]
+  prove after[stretch.start..stop]
+    == route + stretch.routes.overlaps.origin.word(stretch.routes.overlaps.end)
+  rules.replacing_part(before, after, original, length, fixed, stretch.start, stop)
 }

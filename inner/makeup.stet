@@ -11,8 +11,8 @@ pub spec fn ends_in<T: Exact>(symbols: [T], fragment: [T]) -> Bool {
 }
 
 // Every fragment of up to `length` symbols occurs as often in one as in the other.
-pub spec fn is_same(a: [u32], b: [u32], length: Int) -> Bool {
-  a.size == b.size and every fragment: List<u32> {
+pub spec fn is_same<T: Owned>(a: [T], b: [T], length: Int) -> Bool {
+  a.size == b.size and every fragment: List<T> {
     if fragment.size <= length { occurrences(a, fragment) == occurrences(b, fragment) }
   }
 }
@@ -79,26 +79,98 @@ pub spec fn spells<T: Exact>(labels: [u32], alphabet: [T], symbols: [T]) -> Bool
   }
 }
 
-// What's kept of the labels is kept of the symbols.
-pub proof fn spelling<T: Exact>(
+// What's kept of the labels is kept of the symbols, and the other way round.
+pub proof fn spelling_same<T: Owned>(
   alphabet: [T],
   a: [u32],
   b: [u32],
   a_symbols: [T],
   b_symbols: [T],
   length: Int,
-  fragment: [T],
 ) {
   require is_alphabet(alphabet), spells(a, alphabet, a_symbols), spells(b, alphabet, b_symbols)
-  require is_same(a, b, length), fragment.size <= length, fragment.size <= 1 << 48
-  claim occurrences(a_symbols, fragment) == occurrences(b_symbols, fragment)
+  claim is_same(a, b, length) == is_same(a_symbols, b_symbols, length)
 
-  if fragment.all(symbol => label_of(alphabet, symbol) is not none) {
-    spec labels = fragment.map(symbol => label_of(alphabet, symbol) else 0)
-    known_fragment(alphabet, a, a_symbols, labels, fragment)
-  } else {
-    unknown_fragment(alphabet, a, a_symbols, fragment)
+  if is_same(a, b, length) {
+    prove every fragment: List<T> {
+      if fragment.size <= length {
+        occurrences(a_symbols, fragment) == occurrences(b_symbols, fragment)
+      }
+    } by {
+      in_symbols(alphabet, a, a_symbols, fragment)
+      in_symbols(alphabet, b, b_symbols, fragment)
+    }
   }
+
+  if is_same(a_symbols, b_symbols, length) {
+    prove every fragment: List<u32> {
+      if fragment.size <= length { occurrences(a, fragment) == occurrences(b, fragment) }
+    } by {
+      in_labels(alphabet, a, a_symbols, fragment)
+      in_labels(alphabet, b, b_symbols, fragment)
+    }
+  }
+}
+
+// Counts a fragment of symbols by its labels.
+pub proof fn in_symbols<T: Exact>(alphabet: [T], labels: [u32], symbols: [T], fragment: [T]) {
+  require is_alphabet(alphabet), spells(labels, alphabet, symbols)
+  claim occurrences(symbols, fragment)
+    == if is_known(alphabet, fragment) {
+      occurrences(labels, labels_of(alphabet, fragment))
+    } else {
+      0
+    }
+
+  if is_known(alphabet, fragment) {
+    known_fragment(alphabet, labels, symbols, labels_of(alphabet, fragment), fragment)
+  } else {
+    unknown_fragment(alphabet, labels, symbols, fragment)
+  }
+}
+
+// Counts a fragment of labels by its symbols.
+pub proof fn in_labels<T: Exact>(alphabet: [T], labels: [u32], symbols: [T], fragment: [u32]) {
+  require is_alphabet(alphabet), spells(labels, alphabet, symbols)
+  claim occurrences(labels, fragment)
+    == if fragment.all(label => label < alphabet.size) {
+      occurrences(symbols, symbols_of(alphabet, fragment))
+    } else {
+      0
+    }
+
+  if fragment.all(label => label < alphabet.size) {
+    known_fragment(alphabet, labels, symbols, fragment, symbols_of(alphabet, fragment))
+  } else {
+    stray_label(labels, fragment, alphabet.size)
+  }
+}
+
+pub spec fn is_known<T: Exact>(alphabet: [T], symbols: [T]) -> Bool {
+  symbols.all(symbol => label_of(alphabet, symbol) is not none)
+}
+
+pub spec fn labels_of<T: Exact>(alphabet: [T], symbols: [T]) -> [u32] {
+  claim result.size == symbols.size
+  claim if is_known(alphabet, symbols) { spells(result, alphabet, symbols) }
+
+  symbols.map(symbol => label_of(alphabet, symbol) else 0)
+}
+
+pub spec fn symbols_of<T: Exact>(alphabet: [T], labels: [u32]) -> [T] {
+  claim result.size <= labels.size
+  claim if labels.all(label => label < alphabet.size) { spells(labels, alphabet, result) }
+
+  if alphabet.size == 0 { return [] }
+  labels.map(label => alphabet.get(label) else alphabet[0])
+}
+
+proof fn stray_label(labels: [u32], fragment: [u32], limit: Int) {
+  require labels.all(label => label < limit), not fragment.all(label => label < limit)
+  claim occurrences(labels, fragment) == 0
+  decreases labels.size
+
+  if labels.size > 0 { stray_label(labels[..labels.size - 1], fragment, limit) }
 }
 
 spec fn label_of<T: Exact>(alphabet: [T], symbol: T) -> u32? {

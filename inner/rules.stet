@@ -1,0 +1,210 @@
+// Which sequences qualify as shuffles. The package's claims are in these words, and none of them
+// calls its code. `fixed` says which positions of the original hold a separator.
+
+import ./makeup { is_same }
+
+// A sequence and its settings, as a caller gave them.
+pub spec data Request<T: Owned> { symbols: List<T>, length: Int, fixed: List<Bool>, circular: Bool }
+
+// A ring that has a separator is read as a line from its first one, so that no stretch is split.
+pub spec fn Request.allows(self, other: [T]) -> Bool {
+  turn = @turn()
+  @is_free_ring()
+    or (keeps_separators(other, @symbols, @fixed)
+      and is_line_shuffle(
+        turned(other, turn),
+        turned(@symbols, turn),
+        @length,
+        turned(@fixed, turn),
+      ))
+}
+
+// The sequence is a ring that no separator pins in place.
+pub spec fn Request.is_free_ring(self) -> Bool { @circular and not @fixed.has(true) }
+
+pub spec fn Request.turn(self) -> Int {
+  if @circular { @fixed.find(true) else 0 } else { 0 }
+}
+
+// Moves the first `turn` items to the end.
+pub spec fn turned<T: Exact>(items: [T], turn: Int) -> [T] {
+  if 0 < turn <= items.size { items[turn..] + items[..turn] } else { items }
+}
+
+pub spec fn keeps_separators<T: Owned>(other: [T], original: [T], fixed: [Bool]) -> Bool {
+  other.size == original.size and fixed.size == original.size and every at in 0..fixed.size {
+    if fixed[at] { identical(other[at], original[at]) }
+  }
+}
+
+// The separators stay put, and what lies between any two breaks keeps its own fragments. That
+// covers each stretch, and the whole.
+pub spec fn is_line_shuffle<T: Owned>(
+  other: [T],
+  original: [T],
+  length: Int,
+  fixed: [Bool],
+) -> Bool {
+  keeps_separators(other, original, fixed) and every start in 0..fixed.size + 1 {
+    every end in start..fixed.size + 1 {
+      if is_break(fixed, start - 1) and is_break(fixed, end) {
+        is_same(other[start..end], original[start..end], length)
+      }
+    }
+  }
+}
+
+// This position holds a separator, or lies outside the sequence.
+pub spec fn is_break(fixed: [Bool], at: Int) -> Bool { at < 0 or at >= fixed.size or fixed[at] }
+
+pub proof fn whole_is_same<T: Owned>(other: [T], original: [T], length: Int, fixed: [Bool]) {
+  require is_line_shuffle(other, original, length, fixed)
+  claim is_same(other, original, length)
+
+  prove is_break(fixed, -1) and is_break(fixed, fixed.size)
+  prove is_same(other[0..fixed.size], original[0..fixed.size], length)
+}
+
+// Shuffling a part that has no separator leaves a shuffle a shuffle.
+pub proof fn replacing_part(
+  before: [u32],
+  after: [u32],
+  original: [u32],
+  length: Int,
+  fixed: [Bool],
+  from: Int,
+  to: Int,
+) {
+  require is_line_shuffle(before, original, length, fixed), after.size == before.size
+  require 0 <= from <= to <= before.size, every at in from..to { not fixed[at] }
+  require after[..from] == before[..from], after[to..] == before[to..]
+  require makeup.can_replace(after[from..to], before[from..to], length)
+  claim is_line_shuffle(after, original, length, fixed)
+
+  prove keeps_separators(after, original, fixed)
+  prove every start in 0..fixed.size + 1 {
+    every end in start..fixed.size + 1 {
+      if is_break(fixed, start - 1) and is_break(fixed, end) {
+        is_same(after[start..end], original[start..end], length)
+      }
+    }
+  } by {
+    prove is_same(before[start..end], original[start..end], length)
+    if start <= from and to <= end {
+      makeup.replacing(
+        before[start..from],
+        after[from..to],
+        before[from..to],
+        before[to..end],
+        length,
+      )
+      prove after[start..end] == before[start..from] + after[from..to] + before[to..end]
+      prove before[start..end] == before[start..from] + before[from..to] + before[to..end]
+    } else {
+      prove after[start..end] == before[start..end]
+    }
+  }
+}
+
+// `labeled` is the same request, with each symbol's position in the alphabet in its place.
+pub spec fn is_spelling<T: Owned>(
+  labeled: Request<u32>,
+  alphabet: [T],
+  request: Request<T>,
+) -> Bool {
+  makeup.is_alphabet(alphabet)
+    and makeup.spells(labeled.symbols, alphabet, request.symbols)
+    and labeled.length == request.length
+    and labeled.fixed == request.fixed
+    and labeled.circular == request.circular
+}
+
+// What's kept of the labels is kept of the symbols, and the other way round.
+pub proof fn spelling<T: Owned>(
+  labeled: Request<u32>,
+  alphabet: [T],
+  request: Request<T>,
+  labels: [u32],
+  symbols: [T],
+) {
+  require is_spelling(labeled, alphabet, request), makeup.spells(labels, alphabet, symbols)
+  claim labeled.allows(labels) == request.allows(symbols)
+
+  spec turn = request.turn()
+  prove labeled.turn() == turn
+  prove keeps_separators(labels, labeled.symbols, request.fixed)
+    == keeps_separators(symbols, request.symbols, request.fixed)
+  spelling_turned(alphabet, labels, symbols, turn)
+  spelling_turned(alphabet, labeled.symbols, request.symbols, turn)
+  spelling_line(
+    alphabet,
+    turned(labels, turn),
+    turned(labeled.symbols, turn),
+    turned(symbols, turn),
+    turned(request.symbols, turn),
+    request.length,
+    turned(request.fixed, turn),
+  )
+}
+
+proof fn spelling_turned<T: Owned>(alphabet: [T], labels: [u32], symbols: [T], turn: Int) {
+  require makeup.spells(labels, alphabet, symbols)
+  claim makeup.spells(turned(labels, turn), alphabet, turned(symbols, turn))
+}
+
+// A shuffle of the turned sequence is a shuffle of the sequence, once it's turned back.
+pub proof fn turning_back(request: Request<u32>, other: [u32]) {
+  spec turn = request.turn()
+
+  require request.fixed.size == request.symbols.size
+  require is_line_shuffle(
+    turned(other, turn),
+    turned(request.symbols, turn),
+    request.length,
+    turned(request.fixed, turn),
+  )
+
+  claim request.allows(other)
+
+  prove every at in 0..other.size {
+    if request.fixed[at] { other[at] == request.symbols[at] }
+  } by {
+    spec moved = if at >= turn { at - turn } else { at - turn + other.size }
+    prove turned(request.fixed, turn)[moved]
+    prove turned(other, turn)[moved] == turned(request.symbols, turn)[moved]
+  }
+}
+
+proof fn spelling_line<T: Owned>(
+  alphabet: [T],
+  a: [u32],
+  b: [u32],
+  a_symbols: [T],
+  b_symbols: [T],
+  length: Int,
+  fixed: [Bool],
+) {
+  require makeup.is_alphabet(alphabet)
+  require makeup.spells(a, alphabet, a_symbols), makeup.spells(b, alphabet, b_symbols)
+  claim is_line_shuffle(a, b, length, fixed) == is_line_shuffle(a_symbols, b_symbols, length, fixed)
+
+  prove keeps_separators(a, b, fixed) == keeps_separators(a_symbols, b_symbols, fixed)
+
+  if keeps_separators(a, b, fixed) {
+    prove every start in 0..fixed.size + 1 {
+      every end in start..fixed.size + 1 {
+        is_same(a[start..end], b[start..end], length)
+          == is_same(a_symbols[start..end], b_symbols[start..end], length)
+      }
+    } by {
+      makeup.spelling_same(
+        alphabet,
+        a[start..end],
+        b[start..end],
+        a_symbols[start..end],
+        b_symbols[start..end],
+        length,
+      )
+    }
+  }
+}
