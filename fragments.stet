@@ -9,6 +9,7 @@ pub module
 
 import big { Nat }
 import random
+import ./inner/around
 import ./inner/labels
 import ./inner/line { Line, separator_places }
 import ./inner/makeup
@@ -49,6 +50,7 @@ pub fn shuffle<T: Key + Copy + Owned>(
   }
 
   claim if succeeds and not circular { has_same_fragments(result, symbols, length) }
+  claim if succeeds and circular { has_same_ring_fragments(result, symbols, length) }
   claim if succeeds {
     every at, symbol in symbols {
       if separators.has(symbol) { result.get(at) == symbol }
@@ -121,6 +123,7 @@ pub fn Shuffler.new(
 }
 
 fn shape_of(take symbols: List<u32>, length: Int, is_separator: [Bool], circular: Bool) -> Shape {
+  proved require length >= 1, symbols.size <= max_symbols
   spec fixed = separator_places(old symbols, is_separator)
   claim result.serves(Request { symbols: old symbols, length, fixed, circular })
 
@@ -176,7 +179,7 @@ pub fn Shuffler.draw_with<T, E>(self, below: fn(Int) -> Int fails E) -> List<T>
       var turned = line.draw(n => checked_below(n, below))
       spec straight = turned
       turned.rotate_right(turn)
-      prove rules.turned(turned, turn) == straight
+      prove around.turned(turned, turn) == straight
       proof rules.turning_back(@labeled, turned)
       turned
     }
@@ -212,15 +215,21 @@ pub spec fn has_same_fragments<T: Key + Copy + Owned>(a: [T], b: [T], length: In
   makeup.is_same(a, b, length)
 }
 
+// The same, with fragments that run on from the end to the start.
+pub spec fn has_same_ring_fragments<T: Key + Copy + Owned>(a: [T], b: [T], length: Int) -> Bool {
+  around.is_same_ring(a, b, length)
+}
+
 // This shape was made for the request.
 spec fn Shape.serves(self, request: Request<u32>) -> Bool {
-  request.fixed.size == request.symbols.size and match self {
+  request.is_valid() and match self {
     :only_original => true
-    :ring(_) => request.is_free_ring()
+    :ring(ring) =>
+      request.is_free_ring() and ring.original == request.symbols and ring.length == request.length
     :line(line, turn) => not request.is_free_ring()
       and turn == request.turn()
       and line.length == request.length
-      and line.original == rules.turned(request.symbols, turn)
-      and line.fixed == rules.turned(request.fixed, turn)
+      and line.original == around.turned(request.symbols, turn)
+      and line.fixed == around.turned(request.fixed, turn)
   }
 }

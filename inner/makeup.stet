@@ -45,7 +45,7 @@ pub proof fn replacing(before: [u32], a: [u32], b: [u32], after: [u32], length: 
 }
 
 // A fragment that reaches back into `before` ends in the first `head` symbols.
-proof fn with_before(before: [u32], symbols: [u32], head: Int, fragment: [u32]) {
+pub proof fn with_before(before: [u32], symbols: [u32], head: Int, fragment: [u32]) {
   require 0 <= head <= symbols.size, fragment.size <= head + 1
   claim occurrences(before + symbols, fragment) - occurrences(symbols, fragment)
     == occurrences(before + symbols[..head], fragment) - occurrences(symbols[..head], fragment)

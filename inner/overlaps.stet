@@ -39,6 +39,7 @@ pub fn Overlaps.of_line(symbols: [u32], length: Size) -> Overlaps {
 // A ring's routes could start anywhere. These start and end at a node with the most kinds of exit.
 pub fn Overlaps.of_ring(symbols: [u32], length: Size) -> Overlaps {
   require 1 <= length <= symbols.size
+  claim result.describes_ring(symbols, length)
 
   unrolled = Overlaps.of_line(symbols.list() + symbols[..length - 1].list(), length)
   var hub = 0
@@ -109,6 +110,19 @@ pub spec fn Overlaps.describes(self, symbols: [u32], length: Int) -> Bool {
     and @origin.word(@start) == symbols[..length - 1]
     and @origin.word(@end) == symbols[symbols.size - length + 1..]
     and @origin.has_edges(@edges, symbols)
+}
+
+pub spec fn Overlaps.describes_ring(self, symbols: [u32], length: Int) -> Bool {
+  1 <= length <= symbols.size
+    and @origin.symbols == symbols + symbols[..length - 1]
+    and @origin.length == length
+    and @start == @end
+    and @origin.has_edges(@edges, @origin.symbols)
+}
+
+// A route could be made of this many equal laps.
+pub spec fn Overlaps.divides_into(self, laps: Int) -> Bool {
+  laps >= 1 and every edge in @edges { edge.copies % laps == 0 }
 }
 
 spec fn Origin.is_exact(self) -> Bool {

@@ -6,27 +6,60 @@
 // rings have the same number of tickets.
 
 import big { Nat }
+import ./around { is_same_ring }
 import ./lottery
 import ./overlaps { Overlaps }
-import ./routes { Routes }
+import ./routes { Routes, ring_of }
 
 // `lap_counts` has the numbers of equal laps that a shuffle could be made of, starting with 1.
 // `weights` has their odds, and is empty if there's only the one.
-pub type Ring { routes: Routes, lap_counts: List<Int>, weights: List<Nat> }
+pub type Ring {
+  pub readonly original: ProofOnly<List<u32>>,
+  pub readonly length: ProofOnly<Int>,
+  routes: Routes,
+  lap_counts: List<Int>,
+  weights: List<Nat>,
+}
+  claim @routes.overlaps.describes_ring(@original, @length)
+  claim every laps in @lap_counts { @routes.overlaps.divides_into(laps) }
 
 // Returns none if the original is the only ring with its fragments.
 pub fn Ring.new(symbols: [u32], length: Int) -> Ring? {
   require length >= 1
+  claim if result is some(ring) { ring.original == symbols and ring.length == length }
 
   if length >= symbols.size { return none }
   routes = Routes.through(Overlaps.of_ring(symbols, length))
   if not has_several_rings(routes) { return none }
 
+  lap_counts = lap_counts_of(routes.overlaps)
+  weights = if lap_counts.size == 1 { [] } else { lap_counts.map(laps => weight(routes, laps)) }
+  Ring { original: proof_only(symbols), length: proof_only(length), routes, lap_counts, weights }
+}
+
+fn lap_counts_of(overlaps: Overlaps) -> List<Int> {
+  claim every laps in result { overlaps.divides_into(laps) }
+
   var most_laps = 0
-  for edge in routes.overlaps.edges { most_laps = most_laps.gcd(edge.copies) }
+  for at, edge in overlaps.edges {
+    invariant most_laps >= 0
+      and every i in 0..at { is_multiple(overlaps.edges[i].copies, most_laps) }
+
+    spec before = most_laps
+    most_laps = most_laps.gcd(edge.copies)
+    prove every i in 0..at { is_multiple(overlaps.edges[i].copies, most_laps) } by {
+      multiple_of_multiple(overlaps.edges[i].copies, before, most_laps)
+    }
+  }
+
   lap_counts = List.filled_by(most_laps, at => at + 1).filter(laps => most_laps % laps == 0)
-  weights = if most_laps == 1 { [] } else { lap_counts.map(laps => weight(routes, laps)) }
-  Ring { routes, lap_counts, weights }
+  prove every laps in lap_counts {
+    every edge in overlaps.edges { laps >= 1 and edge.copies % laps == 0 }
+  } by {
+    multiple_of_multiple(edge.copies, most_laps, laps)
+  }
+
+  lap_counts
 }
 
 // The routes start and end at a node with the most kinds of exit.
@@ -74,8 +107,28 @@ pub fn Ring.count(self) -> Nat {
 
 // Draws a ring, each as likely as any other, and cuts it open at a random place.
 pub fn Ring.draw<E>(self, below: fn(Int) -> Int fails E) -> List<u32> fails E {
+  claim if succeeds { is_same_ring(result, @original, @length) }
+
   laps = if @weights.is_empty() { 1 } else { @lap_counts[lottery.draw(@weights, below)] }
-  var lap = @routes.draw(laps, below)
-  lap.rotate_left(below(lap.size))
-  lap.repeat(laps)
+  lap = @routes.draw(laps, below)
+  var drawn = lap.repeat(laps)
+  prove ring_of(@routes.overlaps) == @original
+  prove is_same_ring(drawn, @original, @length)
+  turn = below(lap.size)
+  proof around.turning(drawn, turn, @length)
+  drawn.rotate_left(turn)
+  drawn
+}
+
+// The rest is for proofs.
+
+spec fn is_multiple(number: Int, factor: Int) -> Bool {
+  if factor == 0 { number == 0 } else { number % factor == 0 }
+}
+
+proof fn multiple_of_multiple(a: Int, b: Int, c: Int) {
+  require a >= 0, b >= 0, c >= 0, is_multiple(a, b), is_multiple(b, c)
+  claim is_multiple(a, c)
+
+  if b > 0 { prove a == a / b * (b / c) * c }
 }

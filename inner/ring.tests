@@ -5,7 +5,7 @@ import /tests/chances
 import /tests/model
 import /tests/walks { Walks }
 
-fn ring_of(word: [u8], length: Int) -> Ring {
+fn prepared(word: [u8], length: Int) -> Ring {
   Ring.new(word.map(symbol => u32(symbol)), length) else panic("there are several rings")
 }
 
@@ -15,7 +15,7 @@ test "the odds of the numbers of laps give every ring exactly the same chance" {
   (lap, length) = each(("ab", 1), ("aab", 2), ("aaabb", 3))
   most_laps = each(2, 6, 8, 9, 12, 30, 36)
   word = lap.bytes.repeat(most_laps)
-  ring = ring_of(word, length)
+  ring = prepared(word, length)
   var walks = Walks.of_ring(word, length), all_weights = Nat.zero()
   for weight in ring.weights { all_weights = all_weights.add(weight) }
 
@@ -40,7 +40,7 @@ test "once the number of laps is chosen, each word of that many has exactly the 
   (lap, length) = each(("ab", 1), ("aab", 2), ("aaabb", 3))
   (most_laps, laps) = each((8, 8), (8, 4), (9, 9), (9, 3), (12, 6), (12, 4), (30, 30), (30, 10))
   word = lap.bytes.repeat(most_laps)
-  var ring = ring_of(word, length), walks = Walks.of_ring(word, length)
+  var ring = prepared(word, length), walks = Walks.of_ring(word, length)
   ring.weights = ring.lap_counts.map(count => Nat.from_u64(u64(count == laps)))
   found = chances.of((edit tape) => ring.draw(n => tape.below(n)).map(symbol => u8(symbol)))
 

@@ -2,6 +2,7 @@
 // order for each node's other exits, and any such tree and orders make a route (the BEST theorem).
 
 import big { Nat }
+import ./around { is_same_ring, ring_occurrences }
 import ./last_exits { LastExits }
 import ./makeup { ends_in, occurrences }
 import ./overlaps { Edge, Overlaps }
@@ -62,6 +63,7 @@ pub fn Routes.tree_chance(self) -> Fraction {
 // It's one of `laps` equal laps, a number that has to divide the copies of every edge.
 pub fn Routes.draw<E>(self, laps: Int, below: fn(Int) -> Int fails E) -> List<u32> fails E {
   claim if succeeds and laps == 1 { spells_all(@overlaps, result) }
+  claim if succeeds and @overlaps.divides_into(laps) { spells_lap(@overlaps, result, laps) }
 
   var exits = all_exits(@overlaps, laps), firsts = List<u32>(), end = 0
   spec listed = exits
@@ -76,7 +78,13 @@ pub fn Routes.draw<E>(self, laps: Int, below: fn(Int) -> Int fails E) -> List<u3
     endings(@overlaps, exits, fragment) == endings(@overlaps, listed, fragment)
   }
 
+  spec arranged = exits
   symbols = follow(@overlaps, exits, firsts)
+  proof if @overlaps.divides_into(laps)
+      and @overlaps.describes_ring(ring_of(@overlaps), @overlaps.origin.length) {
+    whole_ring(@overlaps, ring_of(@overlaps), arranged, symbols, laps)
+  }
+
   proof makeup.empty_fragment(symbols + @overlaps.origin.word(@overlaps.end))
   proof makeup.empty_fragment(@overlaps.origin.symbols)
   symbols
@@ -84,13 +92,15 @@ pub fn Routes.draw<E>(self, laps: Int, below: fn(Int) -> Int fails E) -> List<u3
 
 // Lists each edge's position once for each of its copies in a lap.
 fn all_exits(overlaps: Overlaps, laps: Int) -> List<u32> {
-  claim if laps == 1 { lists(overlaps, result, overlaps.edges) }
+  claim if overlaps.divides_into(laps) { lists(overlaps, result, overlaps.edges, laps) }
 
   var exits = List<u32>()
   for at, edge in overlaps.edges {
-    invariant if laps == 1 { lists(overlaps, exits, overlaps.edges[..at]) }
+    invariant if overlaps.divides_into(laps) { lists(overlaps, exits, overlaps.edges[..at], laps) }
 
+    spec before = exits
     exits.grow_by(Int(edge.copies) / laps, u32(at))
+    proof if overlaps.divides_into(laps) { one_more_edge(overlaps, before, exits, at, laps) }
   }
 
   exits
@@ -122,11 +132,21 @@ fn follow(overlaps: Overlaps, take exits: List<u32>, take firsts: List<u32>) -> 
     spells(overlaps, result + overlaps.origin.word(overlaps.end), overlaps.end, old exits, [])
   }
 
+  claim if (old exits).size > 0 {
+    any edge in overlaps.edges { edge.source == overlaps.start }
+  }
+
   var left = take exits, next = take firsts, node = overlaps.start, symbols = List<u32>()
   taken = u32(overlaps.edges.size)
   symbols.reserve(left.size)
   for step in 0..left.size {
     invariant left.size == (old exits).size and left.count(exit => exit < taken) <= left.size - step
+    invariant if step == 0 {
+      node == overlaps.start
+    } else {
+      any edge in overlaps.edges { edge.source == overlaps.start }
+    }
+
     invariant if is_joined(overlaps) {
       spells(overlaps, symbols + overlaps.origin.word(node), node, old exits, left)
     }
@@ -157,6 +177,22 @@ pub spec fn spells_all(overlaps: Overlaps, route: [u32]) -> Bool {
   }
 }
 
+// The laps together have the fragments of the ring that the graph describes.
+pub spec fn spells_lap(overlaps: Overlaps, lap: [u32], laps: Int) -> Bool {
+  ring = ring_of(overlaps)
+  if laps >= 1 and overlaps.describes_ring(ring, overlaps.origin.length) {
+    is_same_ring(lap.repeat(laps), ring, overlaps.origin.length)
+  } else {
+    true
+  }
+}
+
+pub spec fn ring_of(overlaps: Overlaps) -> [u32] {
+  symbols = overlaps.origin.symbols
+  size = symbols.size - overlaps.origin.length + 1
+  if 0 <= size <= symbols.size { symbols[..size] } else { [] }
+}
+
 spec fn is_joined(overlaps: Overlaps) -> Bool {
   overlaps.origin.word(overlaps.start).size == overlaps.origin.length - 1
     and every edge in overlaps.edges { overlaps.origin.joins(edge) }
@@ -170,9 +206,9 @@ spec fn endings(overlaps: Overlaps, exits: [u32], fragment: [u32]) -> Int {
   )
 }
 
-spec fn lists(overlaps: Overlaps, exits: [u32], edges: [Edge]) -> Bool {
+spec fn lists(overlaps: Overlaps, exits: [u32], edges: [Edge], laps: Int) -> Bool {
   every fragment: List<u32> {
-    endings(overlaps, exits, fragment) == overlaps.origin.tally(edges, fragment)
+    laps * endings(overlaps, exits, fragment) == overlaps.origin.tally(edges, fragment)
   }
 }
 
@@ -188,4 +224,68 @@ spec fn spells(overlaps: Overlaps, text: [u32], node: Int, exits: [u32], left: [
           == occurrences(head, fragment) + endings(overlaps, exits, fragment)
       }
     }
+}
+
+proof fn one_more_edge(overlaps: Overlaps, before: [u32], after: [u32], at: Int, laps: Int) {
+  require overlaps.divides_into(laps), 0 <= at < overlaps.edges.size
+  require lists(overlaps, before, overlaps.edges[..at], laps)
+  require after.size == before.size + overlaps.edges[at].copies / laps,
+    after[..before.size] == before
+  require every i in before.size..after.size { after[i] == at }
+  claim lists(overlaps, after, overlaps.edges[..at + 1], laps)
+
+  spec edge = overlaps.edges[at]
+  spec added = after[before.size..]
+  prove laps * added.size == edge.copies
+  prove after == before + added
+  prove every fragment: List<u32> {
+    laps * endings(overlaps, after, fragment)
+      == overlaps.origin.tally(overlaps.edges[..at + 1], fragment)
+  } by {
+    prove endings(overlaps, added, fragment)
+      == if ends_in(overlaps.origin.spell(edge), fragment) { added.size } else { 0 }
+    prove endings(overlaps, after, fragment)
+      == endings(overlaps, before, fragment) + endings(overlaps, added, fragment)
+  }
+}
+
+proof fn whole_ring(overlaps: Overlaps, ring: [u32], exits: [u32], lap: [u32], laps: Int) {
+  spec origin = overlaps.origin
+  spec head = origin.word(overlaps.end)
+
+  require laps >= 1,
+    overlaps.describes_ring(ring, origin.length),
+    lists(overlaps, exits, overlaps.edges, laps)
+  require if is_joined(overlaps) { spells(overlaps, lap + head, overlaps.end, exits, []) }
+  require if exits.size > 0 {
+    any edge in overlaps.edges { edge.source == overlaps.start }
+  }
+
+  claim is_same_ring(lap.repeat(laps), ring, origin.length)
+
+  spec ring_head = ring[..origin.length - 1]
+  spec drawn = lap.repeat(laps)
+  prove origin.symbols[..origin.length - 1] == ring_head
+  makeup.empty_fragment(origin.symbols)
+  makeup.empty_fragment(ring_head)
+  prove origin.tally(overlaps.edges, []) == ring.size
+  prove laps * endings(overlaps, exits, []) == ring.size
+  prove exits.size > 0
+  prove is_joined(overlaps)
+  makeup.empty_fragment(lap + head)
+  makeup.empty_fragment(head)
+  prove lap.size == endings(overlaps, exits, [])
+  prove drawn.size == ring.size
+  prove every fragment: List<u32> {
+    if fragment.size <= origin.length {
+      ring_occurrences(drawn, fragment) == ring_occurrences(ring, fragment)
+    }
+  } by {
+    around.repeating(lap, laps, head, fragment)
+    around.unrolling(drawn, head, fragment)
+    around.unrolling(ring, ring_head, fragment)
+    prove ring_occurrences(ring, fragment) == origin.tally(overlaps.edges, fragment)
+    prove occurrences(lap + head, fragment) - occurrences(head, fragment)
+      == endings(overlaps, exits, fragment)
+  }
 }

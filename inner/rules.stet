@@ -1,6 +1,7 @@
 // Which sequences qualify as shuffles. The package's claims are in these words, and none of them
 // calls its code. `fixed` says which positions of the original hold a separator.
 
+import ./around { is_same_ring, turned }
 import ./makeup { is_same }
 
 // A sequence and its settings, as a caller gave them.
@@ -9,9 +10,10 @@ pub spec data Request<T: Owned> { symbols: List<T>, length: Int, fixed: List<Boo
 // A ring that has a separator is read as a line from its first one, so that no stretch is split.
 pub spec fn Request.allows(self, other: [T]) -> Bool {
   turn = @turn()
-  @is_free_ring()
-    or (keeps_separators(other, @symbols, @fixed)
-      and is_line_shuffle(
+  keeps_separators(other, @symbols, @fixed)
+    and (not @circular or is_same_ring(other, @symbols, @length))
+    and (@is_free_ring()
+      or is_line_shuffle(
         turned(other, turn),
         turned(@symbols, turn),
         @length,
@@ -19,16 +21,15 @@ pub spec fn Request.allows(self, other: [T]) -> Bool {
       ))
 }
 
+pub spec fn Request.is_valid(self) -> Bool {
+  @length >= 1 and @fixed.size == @symbols.size < 1 << 48
+}
+
 // The sequence is a ring that no separator pins in place.
 pub spec fn Request.is_free_ring(self) -> Bool { @circular and not @fixed.has(true) }
 
 pub spec fn Request.turn(self) -> Int {
   if @circular { @fixed.find(true) else 0 } else { 0 }
-}
-
-// Moves the first `turn` items to the end.
-pub spec fn turned<T: Exact>(items: [T], turn: Int) -> [T] {
-  if 0 < turn <= items.size { items[turn..] + items[..turn] } else { items }
 }
 
 pub spec fn keeps_separators<T: Owned>(other: [T], original: [T], fixed: [Bool]) -> Bool {
@@ -134,6 +135,7 @@ pub proof fn spelling<T: Owned>(
   prove labeled.turn() == turn
   prove keeps_separators(labels, labeled.symbols, request.fixed)
     == keeps_separators(symbols, request.symbols, request.fixed)
+  around.spelling(alphabet, labels, labeled.symbols, symbols, request.symbols, request.length)
   spelling_turned(alphabet, labels, symbols, turn)
   spelling_turned(alphabet, labeled.symbols, request.symbols, turn)
   spelling_line(
@@ -156,7 +158,7 @@ proof fn spelling_turned<T: Owned>(alphabet: [T], labels: [u32], symbols: [T], t
 pub proof fn turning_back(request: Request<u32>, other: [u32]) {
   spec turn = request.turn()
 
-  require request.fixed.size == request.symbols.size
+  require request.is_valid()
   require is_line_shuffle(
     turned(other, turn),
     turned(request.symbols, turn),
@@ -165,6 +167,16 @@ pub proof fn turning_back(request: Request<u32>, other: [u32]) {
   )
 
   claim request.allows(other)
+
+  whole_is_same(
+    turned(other, turn),
+    turned(request.symbols, turn),
+    request.length,
+    turned(request.fixed, turn),
+  )
+  around.closing(turned(other, turn), turned(request.symbols, turn), request.length)
+  around.turning(other, turn, request.length)
+  around.turning(request.symbols, turn, request.length)
 
   prove every at in 0..other.size {
     if request.fixed[at] { other[at] == request.symbols[at] }

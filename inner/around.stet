@@ -1,0 +1,135 @@
+// What it means to keep a ring's fragments. This module is only for proofs.
+
+import ./ends
+import ./makeup { is_same, occurrences, with_before }
+
+// Goes around twice, and counts the places in the second round where a fragment ends.
+pub spec fn ring_occurrences<T: Exact>(ring: [T], fragment: [T]) -> Int {
+  occurrences(ring + ring, fragment) - occurrences(ring, fragment)
+}
+
+// Every fragment of up to `length` symbols occurs as often around one as around the other. A whole
+// round settles a ring, so longer fragments than that would add nothing.
+pub spec fn is_same_ring<T: Owned>(a: [T], b: [T], length: Int) -> Bool {
+  a.size == b.size and every fragment: List<T> {
+    if fragment.size <= min(length, a.size) {
+      ring_occurrences(a, fragment) == ring_occurrences(b, fragment)
+    }
+  }
+}
+
+// Moves the first `turn` items to the end.
+pub spec fn turned<T: Exact>(items: [T], turn: Int) -> [T] {
+  if 0 < turn <= items.size { items[turn..] + items[..turn] } else { items }
+}
+
+pub proof fn turning(ring: [u32], turn: Int, length: Int) {
+  claim is_same_ring(turned(ring, turn), ring, length)
+
+  if 0 < turn <= ring.size {
+    prove every fragment: List<u32> {
+      if fragment.size <= ring.size {
+        ring_occurrences(turned(ring, turn), fragment) == ring_occurrences(ring, fragment)
+      }
+    } by {
+      either_order(ring[..turn], ring[turn..], fragment)
+    }
+  }
+}
+
+proof fn either_order(a: [u32], b: [u32], fragment: [u32]) {
+  require fragment.size <= a.size + b.size
+  claim ring_occurrences(b + a, fragment) == ring_occurrences(a + b, fragment)
+
+  with_before(a, (b + a) + (b + a), a.size + b.size, fragment)
+  with_before(a + b, a + (b + a), a.size + b.size, fragment)
+  prove ((b + a) + (b + a))[..a.size + b.size] == b + a
+  prove (a + (b + a))[..a.size + b.size] == a + b
+  prove a + ((b + a) + (b + a)) == (a + b) + (a + (b + a))
+}
+
+// Lines that have the same fragments still do when each is closed into a ring.
+pub proof fn closing(a: [u32], b: [u32], length: Int) {
+  require is_same(a, b, length), length >= 1, a.size < 1 << 48
+  claim is_same_ring(a, b, length)
+
+  if a.size > 0 {
+    spec reach = min(length, a.size)
+    ends.same_ends(a, b, reach)
+    makeup.replacing([], a, b, a, reach)
+    makeup.replacing(b, a, b, [], reach)
+    prove is_same(a + a, b + a, reach) and is_same(b + a, b + b, reach)
+  }
+}
+
+// A ring's fragments are those that end after `head` in a walk that starts and ends with it.
+pub proof fn unrolling(ring: [u32], head: [u32], fragment: [u32]) {
+  require head.size <= ring.size, (ring + head)[..head.size] == head, fragment.size <= head.size + 1
+  claim ring_occurrences(ring, fragment)
+    == occurrences(ring + head, fragment) - occurrences(head, fragment)
+
+  prove ring[..head.size] == head
+
+  with_before(ring, ring, head.size, fragment)
+}
+
+// Each lap of such a walk adds the same fragments, even if it's shorter than they are.
+pub proof fn repeating(lap: [u32], laps: Int, head: [u32], fragment: [u32]) {
+  require laps >= 0, (lap + head)[..head.size] == head, fragment.size <= head.size + 1
+  claim (lap.repeat(laps) + head)[..head.size] == head
+  claim occurrences(lap.repeat(laps) + head, fragment) - occurrences(head, fragment)
+    == laps * (occurrences(lap + head, fragment) - occurrences(head, fragment))
+  decreases laps
+
+  if laps > 0 {
+    spec earlier = lap.repeat(laps - 1)
+    repeating(lap, laps - 1, head, fragment)
+    with_before(earlier, lap + head, head.size, fragment)
+    prove lap.repeat(laps) + head == earlier + (lap + head)
+    prove (earlier + (lap + head))[..earlier.size + head.size] == earlier + head
+  }
+}
+
+// What's kept of the labels is kept of the symbols, and the other way round.
+pub proof fn spelling<T: Owned>(
+  alphabet: [T],
+  a: [u32],
+  b: [u32],
+  a_symbols: [T],
+  b_symbols: [T],
+  length: Int,
+) {
+  require makeup.is_alphabet(alphabet),
+    makeup.spells(a, alphabet, a_symbols),
+    makeup.spells(b, alphabet, b_symbols)
+  claim is_same_ring(a, b, length) == is_same_ring(a_symbols, b_symbols, length)
+
+  prove makeup.spells(a + a, alphabet, a_symbols + a_symbols)
+  prove makeup.spells(b + b, alphabet, b_symbols + b_symbols)
+
+  if is_same_ring(a, b, length) {
+    prove every fragment: List<T> {
+      if fragment.size <= min(length, a.size) {
+        ring_occurrences(a_symbols, fragment) == ring_occurrences(b_symbols, fragment)
+      }
+    } by {
+      makeup.in_symbols(alphabet, a, a_symbols, fragment)
+      makeup.in_symbols(alphabet, b, b_symbols, fragment)
+      makeup.in_symbols(alphabet, a + a, a_symbols + a_symbols, fragment)
+      makeup.in_symbols(alphabet, b + b, b_symbols + b_symbols, fragment)
+    }
+  }
+
+  if is_same_ring(a_symbols, b_symbols, length) {
+    prove every fragment: List<u32> {
+      if fragment.size <= min(length, a.size) {
+        ring_occurrences(a, fragment) == ring_occurrences(b, fragment)
+      }
+    } by {
+      makeup.in_labels(alphabet, a, a_symbols, fragment)
+      makeup.in_labels(alphabet, b, b_symbols, fragment)
+      makeup.in_labels(alphabet, a + a, a_symbols + a_symbols, fragment)
+      makeup.in_labels(alphabet, b + b, b_symbols + b_symbols, fragment)
+    }
+  }
+}
