@@ -75,7 +75,13 @@ pub fn shuffle_text(
   separators: Str = "",
   circular: Bool = false,
 ) -> Text fails InvalidInput | OnlyOriginal uses nothing {
-  Text.from_chars(shuffle(text.char_list(), length, edit rng, separators.char_list(), circular))
+  spec request = request_for(text.char_list(), length, separators.char_list(), circular)
+  claim if succeeds { request.allows(result.char_list()) }
+
+  chars = shuffle(text.char_list(), length, edit rng, separators.char_list(), circular)
+  shuffled = Text.from_chars(chars)
+  prove shuffled.char_list() == chars
+  shuffled
 }
 
 // A sequence that's ready to be shuffled any number of times. Inside it, each symbol is its
