@@ -4,9 +4,11 @@
 // reach across a separator are kept too.
 
 import big { Nat }
+import ./labels
 import ./overlaps { Overlaps }
 import ./products
 import ./rules { is_line_shuffle }
+import ./swaps
 import ./routes { Routes, spells_all }
 
 // Only the stretches that have more than one shuffle are listed.
@@ -37,17 +39,25 @@ pub fn Line.new(take symbols: List<u32>, length: Int, is_separator: [Bool]) -> L
     invariant every at in start..min(end, symbols.size) { not fixed[at] }
 
     if end < symbols.size and not is_separator[symbols[end]] { continue }
-    if end - start > length {
-      routes = Routes.through(Overlaps.of_line(symbols[start..end], length))
-      if routes.has_several() {
-        stretches.push(Stretch { start, end: end - length + 1, routes })
-      }
+    if routes_through(symbols[start..end], length) is some(routes) {
+      stretches.push(Stretch { start, end: end - length + 1, routes })
     }
 
     start = end + 1
   }
 
   Line { original: symbols, length: proof_only(length), fixed: proof_only(fixed), stretches }
+}
+
+// Returns none if a stretch has no other shuffle.
+fn routes_through(stretch: [u32], length: Int) -> Routes? {
+  require length >= 1
+  claim if result is some(routes) { routes.overlaps.describes(stretch, length) }
+
+  if stretch.size <= length { return none }
+  nodes = labels.of_fragments(stretch, length - 1)
+  if swaps.find(stretch, nodes, length - 1) is none { return none }
+  Routes.through(Overlaps.of_nodes(stretch, nodes, length))
 }
 
 pub fn Line.has_several(self) -> Bool { not @stretches.is_empty() }

@@ -2,6 +2,8 @@
 
 // Counts the places where a fragment ends, including those that overlap.
 pub spec fn occurrences<T: Exact>(symbols: [T], fragment: [T]) -> Int {
+  claim result >= 0
+
   if symbols.size == 0 { return 0 }
   occurrences(symbols[..symbols.size - 1], fragment) + Int(ends_in(symbols, fragment))
 }
@@ -26,6 +28,14 @@ pub spec fn can_replace(a: [u32], b: [u32], length: Int) -> Bool {
 }
 
 pub proof fn empty_fragment(symbols: [u32]) { claim occurrences(symbols, []) == symbols.size }
+
+pub proof fn occurring<T: Exact>(symbols: [T], at: Int, length: Int) {
+  require length >= 1, 0 <= at <= symbols.size - length
+  claim occurrences(symbols, symbols[at..at + length]) > 0
+  decreases symbols.size
+
+  if at + length < symbols.size { occurring(symbols[..symbols.size - 1], at, length) }
+}
 
 pub proof fn replacing(before: [u32], a: [u32], b: [u32], after: [u32], length: Int) {
   require can_replace(a, b, length)

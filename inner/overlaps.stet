@@ -3,7 +3,7 @@
 // sequence is a route through that graph, and the routes that use the same edges as often are its
 // shuffles.
 
-import ./labels
+import ./labels { Labels }
 import ./makeup { ends_in, occurrences }
 
 // One distinct fragment, which starts with `symbol` and occurs `copies` times.
@@ -23,7 +23,15 @@ pub fn Overlaps.of_line(symbols: [u32], length: Size) -> Overlaps {
   require 1 <= length <= symbols.size
   claim result.describes(symbols, length)
 
-  nodes = labels.of_fragments(symbols, length - 1)
+  Overlaps.of_nodes(symbols, labels.of_fragments(symbols, length - 1), length)
+}
+
+// The same, for a caller that has already labeled the fragments of `length - 1` symbols.
+pub fn Overlaps.of_nodes(symbols: [u32], take nodes: Labels, length: Size) -> Overlaps {
+  require 1 <= length <= symbols.size
+  proved require labels.are_exact(nodes.at, symbols, length - 1)
+  claim result.describes(symbols, length)
+
   spec origin = Origin { symbols, nodes: nodes.at, length }
   edges = distinct_edges(symbols, nodes.at, length)
   offsets = offsets_of(edges, nodes.count)

@@ -16,15 +16,6 @@ pub fn Routes.through(take overlaps: Overlaps) -> Routes {
   Routes { overlaps, last_exits }
 }
 
-// Returns true if there's more than one route, without counting them.
-pub fn Routes.has_several(self) -> Bool {
-  for node in 0..@overlaps.node_count() {
-    if @has_choice_at(node) { return true }
-  }
-
-  false
-}
-
 // Returns true if two routes leave a node in different orders.
 pub fn Routes.has_choice_at(self, node: Size) -> Bool {
   kinds = @overlaps.exits(node).size
