@@ -45,10 +45,13 @@ pub fn shuffle<T: Key + Copy + Owned>(
   separators: [T] = [],
   circular: Bool = false,
 ) -> List<T> fails InvalidInput | OnlyOriginal uses nothing {
-  claim if succeeds {
-    request_for(symbols, length, separators, circular).allows(result)
+  spec request = request_for(symbols, length, separators, circular)
+  claim (fails InvalidInput) == (length < 1 or symbols.size > max_symbols)
+  claim if not (fails InvalidInput) and not request.is_free_ring() {
+    (fails OnlyOriginal) == request.allows_only_original()
   }
 
+  claim if succeeds { request.allows(result) }
   claim if succeeds and not circular { has_same_fragments(result, symbols, length) }
   claim if succeeds and circular { has_same_ring_fragments(result, symbols, length) }
   claim if succeeds {
@@ -76,6 +79,11 @@ pub fn shuffle_text(
   circular: Bool = false,
 ) -> Text fails InvalidInput | OnlyOriginal uses nothing {
   spec request = request_for(text.char_list(), length, separators.char_list(), circular)
+  claim (fails InvalidInput) == (length < 1 or request.symbols.size > max_symbols)
+  claim if not (fails InvalidInput) and not request.is_free_ring() {
+    (fails OnlyOriginal) == request.allows_only_original()
+  }
+
   claim if succeeds { request.allows(result.char_list()) }
 
   chars = shuffle(text.char_list(), length, edit rng, separators.char_list(), circular)
@@ -131,7 +139,8 @@ pub fn Shuffler.new(
 fn shape_of(take symbols: List<u32>, length: Int, is_separator: [Bool], circular: Bool) -> Shape {
   proved require length >= 1, symbols.size <= max_symbols
   spec fixed = separator_places(old symbols, is_separator)
-  claim result.serves(Request { symbols: old symbols, length, fixed, circular })
+  spec request = Request { symbols: old symbols, length, fixed, circular }
+  claim result.serves(request)
 
   var turned = take symbols, turn = 0
   if circular {
@@ -143,11 +152,17 @@ fn shape_of(take symbols: List<u32>, length: Int, is_separator: [Bool], circular
   }
 
   line = Line.new(turned, length, is_separator)
+  proof rules.only_when_settled(request)
   if line.has_several() { :line(line, turn) } else { :only_original }
 }
 
 // Returns true if no other sequence qualifies, in which case a draw fails.
-pub fn Shuffler.has_only_original(self) -> Bool { @shape is :only_original }
+pub fn Shuffler.has_only_original(self) -> Bool {
+  claim if not @request.is_free_ring() { result == @request.allows_only_original() }
+
+  proof rules.spelling_only(@labeled, @alphabet, @request)
+  @shape is :only_original
+}
 
 // Counts the different sequences that qualify, including the original. This can take far longer
 // than a draw: README.md has some times.
@@ -229,10 +244,11 @@ pub spec fn has_same_ring_fragments<T: Key + Copy + Owned>(a: [T], b: [T], lengt
 // This shape was made for the request.
 spec fn Shape.serves(self, request: Request<u32>) -> Bool {
   request.is_valid() and match self {
-    :only_original => true
+    :only_original => request.is_free_ring() or request.allows_only_original()
     :ring(ring) =>
       request.is_free_ring() and ring.original == request.symbols and ring.length == request.length
     :line(line, turn) => not request.is_free_ring()
+      and not request.allows_only_original()
       and turn == request.turn()
       and line.length == request.length
       and line.original == around.turned(request.symbols, turn)

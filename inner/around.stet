@@ -23,6 +23,11 @@ pub spec fn turned<T: Exact>(items: [T], turn: Int) -> [T] {
   if 0 < turn <= items.size { items[turn..] + items[..turn] } else { items }
 }
 
+pub proof fn undoing(ring: [u32], turn: Int) {
+  require 0 <= turn <= ring.size
+  claim turned(turned(ring, turn), ring.size - turn) == ring
+}
+
 pub proof fn turning(ring: [u32], turn: Int, length: Int) {
   claim is_same_ring(turned(ring, turn), ring, length)
 

@@ -5,9 +5,10 @@
 
 import big { Nat }
 import ./labels
+import ./makeup
 import ./overlaps { Overlaps }
 import ./products
-import ./rules { is_line_shuffle }
+import ./rules { is_line_shuffle, is_settled }
 import ./swaps
 import ./routes { Routes, spells_all }
 
@@ -27,13 +28,22 @@ type Stretch { start: Size, end: Size, routes: Routes }
 // `is_separator` has an item for each symbol of the alphabet.
 pub fn Line.new(take symbols: List<u32>, length: Int, is_separator: [Bool]) -> Line {
   require length >= 1
+  proved require symbols.size < 1 << 48
+  claim result.has_several()
+    == not is_settled(result.original, length, result.fixed, result.original.size)
   claim result.original == old symbols and result.length == length
   claim result.fixed == separator_places(old symbols, is_separator)
 
   spec fixed = separator_places(symbols, is_separator)
   var stretches = List<Stretch>(), start = 0
   for end in 0..symbols.size + 1 {
-    invariant 0 <= start <= end
+    invariant 0 <= start <= end and rules.is_break(fixed, start - 1)
+    invariant if stretches.is_empty() {
+      is_settled(symbols, length, fixed, start)
+    } else {
+      not is_settled(symbols, length, fixed, symbols.size)
+    }
+
     invariant are_stretches_of(stretches, symbols, length, fixed)
       and every stretch in stretches { stretch.end <= start }
     invariant every at in start..min(end, symbols.size) { not fixed[at] }
@@ -43,6 +53,7 @@ pub fn Line.new(take symbols: List<u32>, length: Int, is_separator: [Bool]) -> L
       stretches.push(Stretch { start, end: end - length + 1, routes })
     }
 
+    proof rules.one_more_part(symbols, length, fixed, start, end)
     start = end + 1
   }
 
@@ -52,11 +63,14 @@ pub fn Line.new(take symbols: List<u32>, length: Int, is_separator: [Bool]) -> L
 // Returns none if a stretch has no other shuffle.
 fn routes_through(stretch: [u32], length: Int) -> Routes? {
   require length >= 1
+  proved require stretch.size < 1 << 48
+  claim (result is none) == makeup.is_unique(stretch, length)
   claim if result is some(routes) { routes.overlaps.describes(stretch, length) }
 
+  proof if stretch.size <= length { makeup.one_fragment(stretch, length) }
   if stretch.size <= length { return none }
   nodes = labels.of_fragments(stretch, length - 1)
-  if swaps.find(stretch, nodes, length - 1) is none { return none }
+  if not swaps.has_other(stretch, nodes, length) { return none }
   Routes.through(Overlaps.of_nodes(stretch, nodes, length))
 }
 

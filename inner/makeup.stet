@@ -19,6 +19,13 @@ pub spec fn is_same<T: Owned>(a: [T], b: [T], length: Int) -> Bool {
   }
 }
 
+// No other sequence has the same fragments.
+pub spec fn is_unique(symbols: [u32], length: Int) -> Bool {
+  every other: List<u32> {
+    if is_same(other, symbols, length) { other == symbols }
+  }
+}
+
 // The two also start and end alike, so that one can take the other's place in a longer sequence.
 pub spec fn can_replace(a: [u32], b: [u32], length: Int) -> Bool {
   is_same(a, b, length)
@@ -29,12 +36,53 @@ pub spec fn can_replace(a: [u32], b: [u32], length: Int) -> Bool {
 
 pub proof fn empty_fragment(symbols: [u32]) { claim occurrences(symbols, []) == symbols.size }
 
+pub proof fn single_symbol<T: Exact>(symbols: [T], symbol: T) {
+  claim occurrences(symbols, [symbol]) == symbols.count_of(symbol)
+  decreases symbols.size
+
+  if symbols.size > 0 { single_symbol(symbols[..symbols.size - 1], symbol) }
+}
+
 pub proof fn occurring<T: Exact>(symbols: [T], at: Int, length: Int) {
   require length >= 1, 0 <= at <= symbols.size - length
   claim occurrences(symbols, symbols[at..at + length]) > 0
   decreases symbols.size
 
   if at + length < symbols.size { occurring(symbols[..symbols.size - 1], at, length) }
+}
+
+// Returns where a fragment last starts, if it occurs.
+pub spec fn place_of(symbols: [u32], fragment: [u32]) -> Int {
+  claim if occurrences(symbols, fragment) > 0 {
+    0 <= result <= symbols.size - fragment.size
+      and symbols[result..result + fragment.size] == fragment
+  }
+
+  if symbols.size == 0 or ends_in(symbols, fragment) { return symbols.size - fragment.size }
+  place_of(symbols[..symbols.size - 1], fragment)
+}
+
+// A fragment of one sequence is somewhere in each of its shuffles.
+pub proof fn finding(a: [u32], b: [u32], at: Int, length: Int) {
+  require is_same(a, b, length) or is_same(b, a, length),
+    1 <= length < 1 << 48,
+    0 <= at <= a.size - length
+
+  spec found = place_of(b, a[at..at + length])
+  claim 0 <= found <= b.size - length and b[found..found + length] == a[at..at + length]
+
+  occurring(a, at, length)
+}
+
+pub proof fn one_fragment(symbols: [u32], length: Int) {
+  require symbols.size <= length, symbols.size < 1 << 48
+  claim is_unique(symbols, length)
+
+  prove every other: List<u32> {
+    if is_same(other, symbols, length) { other == symbols }
+  } by {
+    if symbols.size > 0 { finding(other, symbols, 0, symbols.size) }
+  }
 }
 
 pub proof fn replacing(before: [u32], a: [u32], b: [u32], after: [u32], length: Int) {

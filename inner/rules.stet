@@ -2,6 +2,7 @@
 // calls its code. `fixed` says which positions of the original hold a separator.
 
 import ./around { is_same_ring, turned }
+import ./ends
 import ./makeup { is_same }
 
 // A sequence and its settings, as a caller gave them.
@@ -19,6 +20,18 @@ pub spec fn Request.allows(self, other: [T]) -> Bool {
         @length,
         turned(@fixed, turn),
       ))
+}
+
+// No sequence qualifies but the original, and its rotations if it's a ring that's free to turn.
+pub spec fn Request.allows_only_original(self) -> Bool {
+  every other: List<T> {
+    if @allows(other) { @is_original(other) }
+  }
+}
+
+pub spec fn Request.is_original(self, other: [T]) -> Bool {
+  if not @is_free_ring() { return identical(other, @symbols) }
+  any turn in 0..@symbols.size + 1 { identical(turned(other, turn), @symbols) }
 }
 
 pub spec fn Request.is_valid(self) -> Bool {
@@ -217,6 +230,174 @@ proof fn spelling_line<T: Owned>(
         b_symbols[start..end],
         length,
       )
+    }
+  }
+}
+
+// When the original is the only shuffle.
+
+// Every shuffle agrees with the original before `end`.
+pub spec fn is_settled(original: [u32], length: Int, fixed: [Bool], end: Int) -> Bool {
+  every other: List<u32> {
+    if is_line_shuffle(other, original, length, fixed) {
+      every at in 0..min(end, original.size) { other[at] == original[at] }
+    }
+  }
+}
+
+// A line has another shuffle exactly when one of its stretches does.
+pub proof fn one_more_part(original: [u32], length: Int, fixed: [Bool], start: Int, end: Int) {
+  require length >= 1, 0 <= start <= end <= original.size < 1 << 48, fixed.size == original.size
+  require is_break(fixed, start - 1), is_break(fixed, end), every at in start..end { not fixed[at] }
+
+  spec stretch = original[start..end]
+  claim if makeup.is_unique(stretch, length) and is_settled(original, length, fixed, start) {
+    is_settled(original, length, fixed, end + 1)
+  }
+
+  claim if is_settled(original, length, fixed, original.size) { makeup.is_unique(stretch, length) }
+
+  if makeup.is_unique(stretch, length) and is_settled(original, length, fixed, start) {
+    prove every other: List<u32> {
+      if is_line_shuffle(other, original, length, fixed) {
+        every at in 0..min(end + 1, original.size) { other[at] == original[at] }
+      }
+    } by {
+      prove is_same(other[start..end], stretch, length)
+      prove other[start..end] == stretch
+    }
+  }
+
+  if is_settled(original, length, fixed, original.size) {
+    if stretch.size <= length {
+      makeup.one_fragment(stretch, length)
+    } else {
+      prove every other: List<u32> {
+        if is_same(other, stretch, length) { other == stretch }
+      } by {
+        spec whole = original[..start] + other + original[end..]
+        ends.same_ends(other, stretch, length)
+        prove whole[start..end] == other
+        replacing_part(original, whole, original, length, fixed, start, end)
+        prove whole == original
+      }
+    }
+  }
+}
+
+// Turning a pinned ring doesn't change whether it has another shuffle.
+pub proof fn only_when_settled(request: Request<u32>) {
+  require request.is_valid(), not request.is_free_ring()
+
+  spec turn = request.turn()
+  spec line = turned(request.symbols, turn)
+  spec fixed = turned(request.fixed, turn)
+  claim request.allows_only_original() == is_settled(line, request.length, fixed, line.size)
+
+  if is_settled(line, request.length, fixed, line.size) {
+    prove every other: List<u32> {
+      if request.allows(other) { other == request.symbols }
+    } by {
+      prove turned(other, turn) == line
+      around.undoing(other, turn)
+      around.undoing(request.symbols, turn)
+    }
+  }
+
+  if request.allows_only_original() {
+    prove every other: List<u32> {
+      if is_line_shuffle(other, line, request.length, fixed) { other == line }
+    } by {
+      spec back = turned(other, line.size - turn)
+      around.undoing(other, line.size - turn)
+      turning_back(request, back)
+      prove back == request.symbols
+    }
+  }
+}
+
+// A shuffle has no new symbols, so labels can spell every one.
+pub proof fn spelling_only<T: Owned>(labeled: Request<u32>, alphabet: [T], request: Request<T>) {
+  require is_spelling(labeled, alphabet, request), labeled.is_valid()
+  claim labeled.allows_only_original() == request.allows_only_original()
+
+  if labeled.allows_only_original() {
+    prove every other: List<T> {
+      if request.allows(other) { request.is_original(other) }
+    } by {
+      spec labels = makeup.labels_of(alphabet, other)
+      no_new_symbols(request, other)
+      prove makeup.is_known(alphabet, other)
+      spelling(labeled, alphabet, request, labels, other)
+      spelling_original(labeled, alphabet, request, labels, other)
+    }
+  }
+
+  if request.allows_only_original() {
+    prove every other: List<u32> {
+      if labeled.allows(other) { labeled.is_original(other) }
+    } by {
+      spec symbols = makeup.symbols_of(alphabet, other)
+      no_new_symbols(labeled, other)
+      prove other.all(label => label < alphabet.size)
+      spelling(labeled, alphabet, request, other, symbols)
+      spelling_original(labeled, alphabet, request, other, symbols)
+    }
+  }
+}
+
+proof fn spelling_original<T: Owned>(
+  labeled: Request<u32>,
+  alphabet: [T],
+  request: Request<T>,
+  labels: [u32],
+  symbols: [T],
+) {
+  require is_spelling(labeled, alphabet, request), makeup.spells(labels, alphabet, symbols)
+  claim labeled.is_original(labels) == request.is_original(symbols)
+
+  spelling_equal(alphabet, labels, labeled.symbols, symbols, request.symbols)
+  prove every turn in 0..request.symbols.size + 1 {
+    identical(turned(labels, turn), labeled.symbols)
+      == identical(turned(symbols, turn), request.symbols)
+  } by {
+    spelling_turned(alphabet, labels, symbols, turn)
+    spelling_equal(
+      alphabet,
+      turned(labels, turn),
+      labeled.symbols,
+      turned(symbols, turn),
+      request.symbols,
+    )
+  }
+}
+
+proof fn spelling_equal<T: Owned>(
+  alphabet: [T],
+  a: [u32],
+  b: [u32],
+  a_symbols: [T],
+  b_symbols: [T],
+) {
+  require makeup.is_alphabet(alphabet),
+    makeup.spells(a, alphabet, a_symbols),
+    makeup.spells(b, alphabet, b_symbols)
+  claim (a == b) == identical(a_symbols, b_symbols)
+}
+
+proof fn no_new_symbols<T: Owned>(request: Request<T>, other: [T]) {
+  require request.is_valid(), request.allows(other)
+  claim every symbol in other { request.symbols.count_of(symbol) > 0 }
+
+  spec symbols = request.symbols
+  if not request.circular { whole_is_same(other, symbols, request.length, request.fixed) }
+  prove every symbol in other { symbols.count_of(symbol) == other.count_of(symbol) } by {
+    makeup.single_symbol(other, symbol)
+    makeup.single_symbol(symbols, symbol)
+    makeup.single_symbol(other + other, symbol)
+    makeup.single_symbol(symbols + symbols, symbol)
+    if request.circular {
+      prove around.ring_occurrences(other, [symbol]) == around.ring_occurrences(symbols, [symbol])
     }
   }
 }

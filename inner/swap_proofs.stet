@@ -3,7 +3,7 @@
 part of swaps
 
 import ./ends
-import ./makeup { can_replace, ends_in, is_same, occurrences, with_before }
+import ./makeup { finding, is_same, occurrences, place_of, with_before }
 
 spec fn are_visits(visits: [Visits], nodes: [u32]) -> Bool {
   every at, node in nodes {
@@ -49,7 +49,7 @@ proof fn all_tried(symbols: [u32], nodes: [u32], overlap: Int, visits: [Visits])
 
 // A swap makes another shuffle.
 
-pub spec fn Swap.applied(self, symbols: [u32]) -> [u32] {
+spec fn Swap.applied(self, symbols: [u32]) -> [u32] {
   if not (@first <= @first_end <= @second <= @second_end <= symbols.size) { return symbols }
   symbols[..@first] + (
     symbols[@second..@second_end]
@@ -57,7 +57,7 @@ pub spec fn Swap.applied(self, symbols: [u32]) -> [u32] {
   )
 }
 
-pub proof fn swapping(symbols: [u32], overlap: Int, swap: Swap) {
+proof fn swapping(symbols: [u32], overlap: Int, swap: Swap) {
   require swap.fits(symbols, overlap)
   claim is_same(swap.applied(symbols), symbols, overlap + 1) and swap.applied(symbols) != symbols
 
@@ -98,7 +98,18 @@ proof fn prepending(symbols: [u32], start: Int, end: Int, rest: [u32], overlap: 
 
 // Without a swap, there's no other shuffle.
 
-pub proof fn only_shuffle(other: [u32], symbols: [u32], overlap: Int) {
+proof fn no_other(symbols: [u32], overlap: Int) {
+  require 0 <= overlap <= symbols.size < 1 << 48, has_no_swap(symbols, overlap)
+  claim makeup.is_unique(symbols, overlap + 1)
+
+  prove every other: List<u32> {
+    if is_same(other, symbols, overlap + 1) { other == symbols }
+  } by {
+    only_shuffle(other, symbols, overlap)
+  }
+}
+
+proof fn only_shuffle(other: [u32], symbols: [u32], overlap: Int) {
   require 0 <= overlap <= symbols.size < 1 << 48
   require is_same(other, symbols, overlap + 1), has_no_swap(symbols, overlap)
   claim other == symbols
@@ -215,27 +226,4 @@ proof fn no_way_back(symbols: [u32], overlap: Int, second: Int, at: Int) {
       }.fits(symbols, overlap)
     }
   }
-}
-
-// Returns where a fragment last starts, if it occurs.
-spec fn place_of(symbols: [u32], fragment: [u32]) -> Int {
-  claim if occurrences(symbols, fragment) > 0 {
-    0 <= result <= symbols.size - fragment.size
-      and symbols[result..result + fragment.size] == fragment
-  }
-
-  if symbols.size == 0 or ends_in(symbols, fragment) { return symbols.size - fragment.size }
-  place_of(symbols[..symbols.size - 1], fragment)
-}
-
-// A fragment of one sequence is somewhere in each of its shuffles.
-proof fn finding(a: [u32], b: [u32], at: Int, length: Int) {
-  require is_same(a, b, length) or is_same(b, a, length),
-    1 <= length < 1 << 48,
-    0 <= at <= a.size - length
-
-  spec found = place_of(b, a[at..at + length])
-  claim 0 <= found <= b.size - length and b[found..found + length] == a[at..at + length]
-
-  makeup.occurring(a, at, length)
 }

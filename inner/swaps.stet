@@ -6,22 +6,39 @@ import ./labels { Labels, is_same_fragment }
 part swap_proofs
 
 // The parts `first..first_end` and `second..second_end`, by the positions of overlaps.
-pub data Swap { first: Size, first_end: Size, second: Size, second_end: Size }
+data Swap { first: Size, first_end: Size, second: Size, second_end: Size }
 
 // Exchanging the parts keeps every fragment, and changes the symbol after the first overlap.
-pub spec fn Swap.fits(self, symbols: [u32], overlap: Int) -> Bool {
+spec fn Swap.fits(self, symbols: [u32], overlap: Int) -> Bool {
   @first < @first_end <= @second < @second_end
     and is_same_fragment(symbols, @first, @second, overlap)
     and is_same_fragment(symbols, @first_end, @second_end, overlap)
     and symbols[@first + overlap] != symbols[@second + overlap]
 }
 
-pub spec fn has_no_swap(symbols: [u32], overlap: Int) -> Bool {
+spec fn has_no_swap(symbols: [u32], overlap: Int) -> Bool {
   every swap: Swap { not swap.fits(symbols, overlap) }
 }
 
-// Finds a swap in linear time. `nodes` labels the line's fragments of `overlap` symbols.
-pub fn find(symbols: [u32], nodes: Labels, overlap: Size) -> Swap? {
+// Returns true if the line has another shuffle. `nodes` labels its fragments of `length - 1`
+// symbols.
+pub fn has_other(symbols: [u32], nodes: Labels, length: Size) -> Bool {
+  proved require 1 <= length <= symbols.size + 1, symbols.size < 1 << 48
+  proved require labels.are_exact(nodes.at, symbols, length - 1)
+  claim result == not makeup.is_unique(symbols, length)
+
+  found = find(symbols, nodes, length - 1)
+  proof if found is some(swap) {
+    swapping(symbols, length - 1, swap)
+  } else {
+    no_other(symbols, length - 1)
+  }
+
+  found is not none
+}
+
+// Finds a swap, in linear time.
+fn find(symbols: [u32], nodes: Labels, overlap: Size) -> Swap? {
   proved require overlap <= symbols.size, labels.are_exact(nodes.at, symbols, overlap)
   claim match result {
     some(swap) => swap.fits(symbols, overlap)
