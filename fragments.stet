@@ -47,10 +47,8 @@ pub fn shuffle<T: Key + Copy + Owned>(
 ) -> List<T> fails InvalidInput | OnlyOriginal uses nothing {
   spec request = request_for(symbols, length, separators, circular)
   claim (fails InvalidInput) == (length < 1 or symbols.size > max_symbols)
-  claim if not (fails InvalidInput) and not request.is_free_ring() {
-    (fails OnlyOriginal) == request.allows_only_original()
-  }
-
+  claim if fails OnlyOriginal(_) { request.allows_only_original() }
+  claim if succeeds and not request.is_free_ring() { not request.allows_only_original() }
   claim if succeeds { request.allows(result) }
   claim if succeeds and not circular { has_same_fragments(result, symbols, length) }
   claim if succeeds and circular { has_same_ring_fragments(result, symbols, length) }
@@ -80,10 +78,8 @@ pub fn shuffle_text(
 ) -> Text fails InvalidInput | OnlyOriginal uses nothing {
   spec request = request_for(text.char_list(), length, separators.char_list(), circular)
   claim (fails InvalidInput) == (length < 1 or request.symbols.size > max_symbols)
-  claim if not (fails InvalidInput) and not request.is_free_ring() {
-    (fails OnlyOriginal) == request.allows_only_original()
-  }
-
+  claim if fails OnlyOriginal(_) { request.allows_only_original() }
+  claim if succeeds and not request.is_free_ring() { not request.allows_only_original() }
   claim if succeeds { request.allows(result.char_list()) }
 
   chars = shuffle(text.char_list(), length, edit rng, separators.char_list(), circular)
@@ -158,7 +154,8 @@ fn shape_of(take symbols: List<u32>, length: Int, is_separator: [Bool], circular
 
 // Returns true if no other sequence qualifies, in which case a draw fails.
 pub fn Shuffler.has_only_original(self) -> Bool {
-  claim if not @request.is_free_ring() { result == @request.allows_only_original() }
+  claim if result { @request.allows_only_original() }
+  claim if not result and not @request.is_free_ring() { not @request.allows_only_original() }
 
   proof rules.spelling_only(@labeled, @alphabet, @request)
   @shape is :only_original
@@ -244,7 +241,7 @@ pub spec fn has_same_ring_fragments<T: Key + Copy + Owned>(a: [T], b: [T], lengt
 // This shape was made for the request.
 spec fn Shape.serves(self, request: Request<u32>) -> Bool {
   request.is_valid() and match self {
-    :only_original => request.is_free_ring() or request.allows_only_original()
+    :only_original => request.allows_only_original()
     :ring(ring) =>
       request.is_free_ring() and ring.original == request.symbols and ring.length == request.length
     :line(line, turn) => not request.is_free_ring()

@@ -18,6 +18,17 @@ pub spec fn is_same_ring<T: Owned>(a: [T], b: [T], length: Int) -> Bool {
   }
 }
 
+// Only the ring's own rotations have the same fragments.
+pub spec fn is_unique_ring(ring: [u32], length: Int) -> Bool {
+  every other: List<u32> {
+    if is_same_ring(other, ring, length) { is_rotation(other, ring) }
+  }
+}
+
+pub spec fn is_rotation<T: Exact>(a: [T], b: [T]) -> Bool {
+  any turn in 0..b.size + 1 { identical(turned(a, turn), b) }
+}
+
 // Moves the first `turn` items to the end.
 pub spec fn turned<T: Exact>(items: [T], turn: Int) -> [T] {
   if 0 < turn <= items.size { items[turn..] + items[..turn] } else { items }
@@ -93,6 +104,89 @@ pub proof fn repeating(lap: [u32], laps: Int, head: [u32], fragment: [u32]) {
     prove lap.repeat(laps) + head == earlier + (lap + head)
     prove (earlier + (lap + head))[..earlier.size + head.size] == earlier + head
   }
+}
+
+// A fragment that goes all the way around settles a ring.
+pub proof fn one_round(ring: [u32], length: Int) {
+  require ring.size <= length, ring.size < 1 << 47
+  claim is_unique_ring(ring, length)
+
+  prove every other: List<u32> {
+    if is_same_ring(other, ring, length) { is_rotation(other, ring) }
+  } by {
+    if ring.size == 0 {
+      prove turned(other, 0) == ring
+    } else {
+      aligning(other, ring, ring.size)
+      prove turned(other, alignment(other, ring, ring.size)) == ring
+    }
+  }
+}
+
+// If a line that's left when one fragment is cut out has no other shuffle, then nor has the ring.
+pub proof fn cutting(ring: [u32], length: Int, cut: Int) {
+  spec unrolled = ring + ring[..length - 1]
+
+  require 1 <= length <= ring.size < 1 << 47, 0 <= cut < ring.size
+  require makeup.is_unique(unrolled[cut + 1..ring.size] + unrolled[..cut + length - 1], length)
+
+  claim is_unique_ring(ring, length)
+
+  spec from_cut = turned(ring, cut)
+  turning(ring, cut, length)
+  prove (from_cut + from_cut[..length - 1])[1..]
+    == unrolled[cut + 1..ring.size] + unrolled[..cut + length - 1]
+  prove every other: List<u32> {
+    if is_same_ring(other, ring, length) { is_rotation(other, ring) }
+  } by {
+    spec turn = alignment(other, from_cut, length)
+    aligning(other, from_cut, length)
+    turning(other, turn, length)
+    opening(turned(other, turn), from_cut, length)
+    prove turned(other, turn) == from_cut
+    prove turned(other, if turn >= cut { turn - cut } else { turn - cut + ring.size }) == ring
+  }
+}
+
+// How far to turn `other` so that it starts with the ring's first `length` symbols.
+spec fn alignment(other: [u32], ring: [u32], length: Int) -> Int {
+  if not (1 <= length <= min(other.size, ring.size)) { return 0 }
+  makeup.place_of(other + other[..length - 1], ring[..length])
+}
+
+proof fn aligning(other: [u32], ring: [u32], length: Int) {
+  require 1 <= length <= ring.size < 1 << 47, is_same_ring(other, ring, length)
+
+  spec turn = alignment(other, ring, length)
+  claim 0 <= turn < ring.size and turned(other, turn)[..length] == ring[..length]
+
+  spec fragment = ring[..length]
+  unrolling(ring, ring[..length - 1], fragment)
+  unrolling(other, other[..length - 1], fragment)
+  makeup.occurring(ring + ring[..length - 1], 0, length)
+  prove (ring + ring[..length - 1])[0..length] == fragment
+  prove occurrences(ring[..length - 1], fragment) == 0
+  prove occurrences(other + other[..length - 1], fragment) > 0
+  prove (other + other[..length - 1])[turn..turn + length] == fragment
+}
+
+// Rings with the same fragments that start alike have the same fragments as lines, too.
+proof fn opening(a: [u32], b: [u32], length: Int) {
+  require 1 <= length <= a.size, is_same_ring(a, b, length), a[..length] == b[..length]
+
+  spec head = b[..length - 1]
+  claim is_same((a + head)[1..], (b + head)[1..], length)
+
+  prove every fragment: List<u32> {
+    if fragment.size <= length {
+      occurrences(a + head, fragment) == occurrences(b + head, fragment)
+    }
+  } by {
+    unrolling(a, head, fragment)
+    unrolling(b, head, fragment)
+  }
+
+  makeup.dropping_first(a + head, b + head, length - 1)
 }
 
 // What's kept of the labels is kept of the symbols, and the other way round.

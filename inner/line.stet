@@ -49,7 +49,8 @@ pub fn Line.new(take symbols: List<u32>, length: Int, is_separator: [Bool]) -> L
     invariant every at in start..min(end, symbols.size) { not fixed[at] }
 
     if end < symbols.size and not is_separator[symbols[end]] { continue }
-    if routes_through(symbols[start..end], length) is some(routes) {
+    if graph_of(symbols[start..end], length) is some(overlaps) {
+      routes = Routes.through(overlaps)
       stretches.push(Stretch { start, end: end - length + 1, routes })
     }
 
@@ -61,17 +62,17 @@ pub fn Line.new(take symbols: List<u32>, length: Int, is_separator: [Bool]) -> L
 }
 
 // Returns none if a stretch has no other shuffle.
-fn routes_through(stretch: [u32], length: Int) -> Routes? {
+fn graph_of(stretch: [u32], length: Int) -> Overlaps? {
   require length >= 1
   proved require stretch.size < 1 << 48
   claim (result is none) == makeup.is_unique(stretch, length)
-  claim if result is some(routes) { routes.overlaps.describes(stretch, length) }
+  claim if result is some(overlaps) { overlaps.describes(stretch, length) }
 
   proof if stretch.size <= length { makeup.one_fragment(stretch, length) }
   if stretch.size <= length { return none }
   nodes = labels.of_fragments(stretch, length - 1)
   if not swaps.has_other(stretch, nodes, length) { return none }
-  Routes.through(Overlaps.of_nodes(stretch, nodes, length))
+  Overlaps.of_nodes(stretch, nodes, length)
 }
 
 pub fn Line.has_several(self) -> Bool { not @stretches.is_empty() }

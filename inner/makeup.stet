@@ -102,6 +102,22 @@ pub proof fn replacing(before: [u32], a: [u32], b: [u32], after: [u32], length: 
   }
 }
 
+pub proof fn dropping_first(a: [u32], b: [u32], overlap: Int) {
+  require 0 <= overlap < a.size, is_same(a, b, overlap + 1), a[..overlap + 1] == b[..overlap + 1]
+  claim is_same(a[1..], b[1..], overlap + 1)
+
+  prove a[..1] + a[1..] == a and b[..1] + b[1..] == b
+  prove a[..1] == b[..1] and a[1..][..overlap] == b[1..][..overlap]
+  prove every fragment: List<u32> {
+    if fragment.size <= overlap + 1 {
+      occurrences(a[1..], fragment) == occurrences(b[1..], fragment)
+    }
+  } by {
+    with_before(a[..1], a[1..], overlap, fragment)
+    with_before(b[..1], b[1..], overlap, fragment)
+  }
+}
+
 // A fragment that reaches back into `before` ends in the first `head` symbols.
 pub proof fn with_before(before: [u32], symbols: [u32], head: Int, fragment: [u32]) {
   require 0 <= head <= symbols.size, fragment.size <= head + 1

@@ -27,7 +27,7 @@ pub fn Overlaps.of_line(symbols: [u32], length: Size) -> Overlaps {
 }
 
 // The same, for a caller that has already labeled the fragments of `length - 1` symbols.
-pub fn Overlaps.of_nodes(symbols: [u32], take nodes: Labels, length: Size) -> Overlaps {
+pub fn Overlaps.of_nodes(symbols: [u32], nodes: Labels, length: Size) -> Overlaps {
   require 1 <= length <= symbols.size
   proved require labels.are_exact(nodes.at, symbols, length - 1)
   claim result.describes(symbols, length)
@@ -45,17 +45,15 @@ pub fn Overlaps.of_nodes(symbols: [u32], take nodes: Labels, length: Size) -> Ov
 }
 
 // A ring's routes could start anywhere. These start and end at a node with the most kinds of exit.
-pub fn Overlaps.of_ring(symbols: [u32], length: Size) -> Overlaps {
-  require 1 <= length <= symbols.size
-  claim result.describes_ring(symbols, length)
+pub fn Overlaps.at_hub(take self) -> Overlaps {
+  claim identical(result, Overlaps { ..old self, start: result.end, end: result.end })
 
-  unrolled = Overlaps.of_line(symbols.list() + symbols[..length - 1].list(), length)
   var hub = 0
-  for node in 1..unrolled.node_count() {
-    if unrolled.exits(node).size > unrolled.exits(hub).size { hub = node }
+  for node in 1..@node_count() {
+    if @exits(node).size > @exits(hub).size { hub = node }
   }
 
-  Overlaps { ..unrolled, start: hub, end: hub }
+  Overlaps { ..self, start: hub, end: hub }
 }
 
 // Returns the edges of the route that visits `nodes`, and writes one of `symbols` at each step.

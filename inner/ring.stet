@@ -6,10 +6,12 @@
 // rings have the same number of tickets.
 
 import big { Nat }
-import ./around { is_same_ring }
+import ./around { is_same_ring, is_unique_ring }
+import ./labels { Labels }
 import ./lottery
-import ./overlaps { Overlaps }
+import ./overlaps { Edge, Overlaps }
 import ./routes { Routes, ring_of }
+import ./swaps
 
 // `lap_counts` has the numbers of equal laps that a shuffle could be made of, starting with 1.
 // `weights` has their odds, and is empty if there's only the one.
@@ -26,15 +28,69 @@ pub type Ring {
 // Returns none if the original is the only ring with its fragments.
 pub fn Ring.new(symbols: [u32], length: Int) -> Ring? {
   require length >= 1
+  proved require symbols.size < 1 << 47
+  claim if result is none { is_unique_ring(symbols, length) }
   claim if result is some(ring) { ring.original == symbols and ring.length == length }
 
-  if length >= symbols.size { return none }
-  routes = Routes.through(Overlaps.of_ring(symbols, length))
-  if not has_several_rings(routes) { return none }
-
+  routes = Routes.through(try graph_of(symbols, length))
   lap_counts = lap_counts_of(routes.overlaps)
   weights = if lap_counts.size == 1 { [] } else { lap_counts.map(laps => weight(routes, laps)) }
   Ring { original: proof_only(symbols), length: proof_only(length), routes, lap_counts, weights }
+}
+
+// Returns none if there's no other ring.
+fn graph_of(symbols: [u32], length: Int) -> Overlaps? {
+  require length >= 1
+  proved require symbols.size < 1 << 47
+  claim match result {
+    some(overlaps) => overlaps.describes_ring(symbols, length)
+    none => is_unique_ring(symbols, length)
+  }
+
+  proof if length >= symbols.size { around.one_round(symbols, length) }
+  if length >= symbols.size { return none }
+  unrolled = symbols.list() + symbols[..length - 1].list()
+  nodes = labels.of_fragments(unrolled, length - 1)
+  overlaps = Overlaps.of_nodes(unrolled, nodes, length).at_hub()
+  exits = overlaps.exits(overlaps.end)
+  if exits.size > 2 or exits.count(edge => edge.copies > 1) == 2 { return overlaps }
+
+  // Either no node has a choice, or this edge occurs once and so marks the same place in every
+  // ring. The rings then match the shuffles of the line that's left when it's cut out.
+  rarest = exits.min_by(edge => edge.copies) else panic("each node of a ring has an exit")
+  cut = position_of(rarest, symbols, nodes)
+  (line, line_nodes) = cut_open(unrolled, nodes, length, cut)
+  if swaps.has_other(line, line_nodes, length) { return overlaps }
+  proof around.cutting(symbols, length, cut)
+  none
+}
+
+fn position_of(edge: Edge, symbols: [u32], nodes: Labels) -> Size {
+  claim result < symbols.size
+
+  for at, symbol in symbols {
+    if symbol == edge.symbol and nodes.at[at + 1] == edge.target { return at }
+  }
+
+  panic("each edge comes from the ring")
+}
+
+// Returns the rest of the way around from the fragment at `cut`, and the nodes on it.
+fn cut_open(unrolled: [u32], nodes: Labels, length: Size, cut: Size) -> (List<u32>, Labels) {
+  spec overlap = length - 1
+  proved require 0 <= overlap,
+    cut < unrolled.size - overlap,
+    labels.are_exact(nodes.at, unrolled, overlap)
+  proved require unrolled[unrolled.size - overlap..] == unrolled[..overlap]
+  claim result.0 == unrolled[cut + 1..unrolled.size - overlap] + unrolled[..cut + overlap]
+  claim labels.are_exact(result.1.at, result.0, overlap)
+
+  size = nodes.at.size - 1
+  line = unrolled[cut + 1..size].list() + unrolled[..cut + length - 1].list()
+  at = nodes.at[cut + 1..size].list() + nodes.at[..cut + 1].list()
+  proof same_overlaps(unrolled, overlap, cut, line)
+  prove every i in 0..size { at[i] == nodes.at[before_cut(i, cut, size)] }
+  (line, Labels { at, count: nodes.count })
 }
 
 fn lap_counts_of(overlaps: Overlaps) -> List<Int> {
@@ -60,21 +116,6 @@ fn lap_counts_of(overlaps: Overlaps) -> List<Int> {
   }
 
   lap_counts
-}
-
-// The routes start and end at a node with the most kinds of exit.
-fn has_several_rings(routes: Routes) -> Bool {
-  overlaps = routes.overlaps
-  exits = overlaps.exits(overlaps.end)
-  if exits.size == 1 { return false }
-  if exits.size > 2 or exits.all(edge => edge.copies > 1) { return true }
-
-  // One of the two exits occurs once, so each ring is just one route that starts with it.
-  for node in 0..overlaps.node_count() {
-    if node != overlaps.end and routes.has_choice_at(node) { return true }
-  }
-
-  false
 }
 
 // The chance that last exits form a tree is the same for any number of laps, so it's left out.
@@ -121,6 +162,25 @@ pub fn Ring.draw<E>(self, below: fn(Int) -> Int fails E) -> List<u32> fails E {
 }
 
 // The rest is for proofs.
+
+// Where a position of the line was in the ring.
+spec fn before_cut(at: Int, cut: Int, size: Int) -> Int {
+  if at + cut + 1 < size { at + cut + 1 } else { at + cut + 1 - size }
+}
+
+proof fn same_overlaps(unrolled: [u32], overlap: Int, cut: Int, line: [u32]) {
+  spec size = unrolled.size - overlap
+
+  require 0 <= overlap, 0 <= cut < size, unrolled[size..] == unrolled[..overlap]
+  require line == unrolled[cut + 1..size] + unrolled[..cut + overlap]
+
+  claim every i in 0..size {
+    line[i..i + overlap] == unrolled[before_cut(i, cut, size)..before_cut(i, cut, size) + overlap]
+  }
+
+  prove line[..size - cut - 1 + overlap] == unrolled[cut + 1..]
+  prove line[size - cut - 1..] == unrolled[..cut + overlap]
+}
 
 spec fn is_multiple(number: Int, factor: Int) -> Bool {
   if factor == 0 { number == 0 } else { number % factor == 0 }

@@ -16,17 +16,6 @@ pub fn Routes.through(take overlaps: Overlaps) -> Routes {
   Routes { overlaps, last_exits }
 }
 
-// Returns true if two routes leave a node in different orders.
-pub fn Routes.has_choice_at(self, node: Size) -> Bool {
-  kinds = @overlaps.exits(node).size
-  if kinds <= 1 { return false }
-  if kinds > 2 or node == @overlaps.end { return true }
-
-  // With two kinds of exit, there's no choice only if one is kept for last and occurs just once.
-  [last] = @last_exits.candidates(@overlaps, node) else return true
-  last.copies > 1
-}
-
 // Counts the routes: all the ways to order each node's exits, times the chance that the last ones
 // form a tree.
 pub fn Routes.count(self) -> Nat { @tree_chance().times(@exit_orders(1)) }

@@ -31,7 +31,7 @@ pub spec fn Request.allows_only_original(self) -> Bool {
 
 pub spec fn Request.is_original(self, other: [T]) -> Bool {
   if not @is_free_ring() { return identical(other, @symbols) }
-  any turn in 0..@symbols.size + 1 { identical(turned(other, turn), @symbols) }
+  around.is_rotation(other, @symbols)
 }
 
 pub spec fn Request.is_valid(self) -> Bool {

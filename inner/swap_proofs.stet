@@ -119,25 +119,9 @@ proof fn only_shuffle(other: [u32], symbols: [u32], overlap: Int) {
   if symbols.size > overlap {
     same_first_step(other, symbols, overlap)
     prove other[..overlap + 1] == symbols[..overlap + 1]
-    dropping_first(other, symbols, overlap)
+    makeup.dropping_first(other, symbols, overlap)
     no_swap_in_rest(symbols, overlap)
     only_shuffle(other[1..], symbols[1..], overlap)
-  }
-}
-
-proof fn dropping_first(a: [u32], b: [u32], overlap: Int) {
-  require 0 <= overlap < a.size, is_same(a, b, overlap + 1), a[..overlap + 1] == b[..overlap + 1]
-  claim is_same(a[1..], b[1..], overlap + 1)
-
-  prove a[..1] + a[1..] == a and b[..1] + b[1..] == b
-  prove a[..1] == b[..1] and a[1..][..overlap] == b[1..][..overlap]
-  prove every fragment: List<u32> {
-    if fragment.size <= overlap + 1 {
-      occurrences(a[1..], fragment) == occurrences(b[1..], fragment)
-    }
-  } by {
-    with_before(a[..1], a[1..], overlap, fragment)
-    with_before(b[..1], b[1..], overlap, fragment)
   }
 }
 

@@ -74,6 +74,29 @@ test "the count of a ring of up to 24 symbols is the model's" (seed: u32) {
   expect shuffler.has_only_original() == (expected == 1)
 }
 
+test "a long ring is refused down to the very length at which it gains a shuffle" (seed: u32) {
+  var rng = random.new(seed)
+  word = List.filled_by(rng.between(10, 25), _ => u8(rng.below(2))).repeat(rng.between(1, 2))
+  for length in reverse 1..=12 {
+    var walks = Walks.of_ring(word, length)
+    is_alone = walks.rings() == 1
+    expect Shuffler<u8>.new(word, length, circular: true).has_only_original() == is_alone
+    if not is_alone { break }
+  }
+}
+
+test "a Fibonacci ring has no other at some lengths, though its graph forks" {
+  // Exchanging two of its loops can give one of its own rotations.
+  word = "abaababaabaababaababaabaababaabaab"
+  length = each(1..=34)
+  var walks = Walks.of_ring(word, length)
+  for turned in model.rotations(word) {
+    shuffler = Shuffler<u8>.new(turned, length, circular: true)
+    expect shuffler.has_only_original() == (length >= 13)
+    expect shuffler.count().decimal() == "{walks.rings()}"
+  }
+}
+
 test "every ring is equally likely, even one that repeats itself, and so is each rotation of it" {
   (alphabet, size, length) = each(("abc", 4, 1), ("abc", 6, 2), ("ab", 8, 3), ("ab", 10, 4))
   for group in model.ring_groups(alphabet, size, length) {
