@@ -2,8 +2,9 @@
 // calls its code. `fixed` says which positions of the original hold a separator.
 
 import ./around { is_same_ring, turned }
-import ./ends
 import ./makeup { is_same }
+
+part rule_proofs
 
 // A sequence and its settings, as a caller gave them.
 pub spec data Request<T: Owned> { symbols: List<T>, length: Int, fixed: List<Bool>, circular: Bool }
@@ -71,51 +72,11 @@ pub spec fn is_line_shuffle<T: Owned>(
 // This position holds a separator, or lies outside the sequence.
 pub spec fn is_break(fixed: [Bool], at: Int) -> Bool { at < 0 or at >= fixed.size or fixed[at] }
 
-pub proof fn whole_is_same<T: Owned>(other: [T], original: [T], length: Int, fixed: [Bool]) {
-  require is_line_shuffle(other, original, length, fixed)
-  claim is_same(other, original, length)
-
-  prove is_break(fixed, -1) and is_break(fixed, fixed.size)
-  prove is_same(other[0..fixed.size], original[0..fixed.size], length)
-}
-
-// Shuffling a part that has no separator leaves a shuffle a shuffle.
-pub proof fn replacing_part(
-  before: [u32],
-  after: [u32],
-  original: [u32],
-  length: Int,
-  fixed: [Bool],
-  from: Int,
-  to: Int,
-) {
-  require is_line_shuffle(before, original, length, fixed), after.size == before.size
-  require 0 <= from <= to <= before.size, every at in from..to { not fixed[at] }
-  require after[..from] == before[..from], after[to..] == before[to..]
-  require makeup.can_replace(after[from..to], before[from..to], length)
-  claim is_line_shuffle(after, original, length, fixed)
-
-  prove keeps_separators(after, original, fixed)
-  prove every start in 0..fixed.size + 1 {
-    every end in start..fixed.size + 1 {
-      if is_break(fixed, start - 1) and is_break(fixed, end) {
-        is_same(after[start..end], original[start..end], length)
-      }
-    }
-  } by {
-    prove is_same(before[start..end], original[start..end], length)
-    if start <= from and to <= end {
-      makeup.replacing(
-        before[start..from],
-        after[from..to],
-        before[from..to],
-        before[to..end],
-        length,
-      )
-      prove after[start..end] == before[start..from] + after[from..to] + before[to..end]
-      prove before[start..end] == before[start..from] + before[from..to] + before[to..end]
-    } else {
-      prove after[start..end] == before[start..end]
+// Every shuffle agrees with the original before `end`.
+pub spec fn is_settled(original: [u32], length: Int, fixed: [Bool], end: Int) -> Bool {
+  every other: List<u32> {
+    if is_line_shuffle(other, original, length, fixed) {
+      every at in 0..min(end, original.size) { other[at] == original[at] }
     }
   }
 }
@@ -131,273 +92,4 @@ pub spec fn is_spelling<T: Owned>(
     and labeled.length == request.length
     and labeled.fixed == request.fixed
     and labeled.circular == request.circular
-}
-
-// What's kept of the labels is kept of the symbols, and the other way round.
-pub proof fn spelling<T: Owned>(
-  labeled: Request<u32>,
-  alphabet: [T],
-  request: Request<T>,
-  labels: [u32],
-  symbols: [T],
-) {
-  require is_spelling(labeled, alphabet, request), makeup.spells(labels, alphabet, symbols)
-  claim labeled.allows(labels) == request.allows(symbols)
-
-  spec turn = request.turn()
-  prove labeled.turn() == turn
-  prove keeps_separators(labels, labeled.symbols, request.fixed)
-    == keeps_separators(symbols, request.symbols, request.fixed)
-  around.spelling(alphabet, labels, labeled.symbols, symbols, request.symbols, request.length)
-  spelling_turned(alphabet, labels, symbols, turn)
-  spelling_turned(alphabet, labeled.symbols, request.symbols, turn)
-  spelling_line(
-    alphabet,
-    turned(labels, turn),
-    turned(labeled.symbols, turn),
-    turned(symbols, turn),
-    turned(request.symbols, turn),
-    request.length,
-    turned(request.fixed, turn),
-  )
-}
-
-proof fn spelling_turned<T: Owned>(alphabet: [T], labels: [u32], symbols: [T], turn: Int) {
-  require makeup.spells(labels, alphabet, symbols)
-  claim makeup.spells(turned(labels, turn), alphabet, turned(symbols, turn))
-}
-
-// A shuffle of the turned sequence is a shuffle of the sequence, once it's turned back.
-pub proof fn turning_back(request: Request<u32>, other: [u32]) {
-  spec turn = request.turn()
-
-  require request.is_valid()
-  require is_line_shuffle(
-    turned(other, turn),
-    turned(request.symbols, turn),
-    request.length,
-    turned(request.fixed, turn),
-  )
-
-  claim request.allows(other)
-
-  whole_is_same(
-    turned(other, turn),
-    turned(request.symbols, turn),
-    request.length,
-    turned(request.fixed, turn),
-  )
-  around.closing(turned(other, turn), turned(request.symbols, turn), request.length)
-  around.turning(other, turn, request.length)
-  around.turning(request.symbols, turn, request.length)
-
-  prove every at in 0..other.size {
-    if request.fixed[at] { other[at] == request.symbols[at] }
-  } by {
-    spec moved = if at >= turn { at - turn } else { at - turn + other.size }
-    prove turned(request.fixed, turn)[moved]
-    prove turned(other, turn)[moved] == turned(request.symbols, turn)[moved]
-  }
-}
-
-proof fn spelling_line<T: Owned>(
-  alphabet: [T],
-  a: [u32],
-  b: [u32],
-  a_symbols: [T],
-  b_symbols: [T],
-  length: Int,
-  fixed: [Bool],
-) {
-  require makeup.is_alphabet(alphabet)
-  require makeup.spells(a, alphabet, a_symbols), makeup.spells(b, alphabet, b_symbols)
-  claim is_line_shuffle(a, b, length, fixed) == is_line_shuffle(a_symbols, b_symbols, length, fixed)
-
-  prove keeps_separators(a, b, fixed) == keeps_separators(a_symbols, b_symbols, fixed)
-
-  if keeps_separators(a, b, fixed) {
-    prove every start in 0..fixed.size + 1 {
-      every end in start..fixed.size + 1 {
-        is_same(a[start..end], b[start..end], length)
-          == is_same(a_symbols[start..end], b_symbols[start..end], length)
-      }
-    } by {
-      makeup.spelling_same(
-        alphabet,
-        a[start..end],
-        b[start..end],
-        a_symbols[start..end],
-        b_symbols[start..end],
-        length,
-      )
-    }
-  }
-}
-
-// When the original is the only shuffle.
-
-// Every shuffle agrees with the original before `end`.
-pub spec fn is_settled(original: [u32], length: Int, fixed: [Bool], end: Int) -> Bool {
-  every other: List<u32> {
-    if is_line_shuffle(other, original, length, fixed) {
-      every at in 0..min(end, original.size) { other[at] == original[at] }
-    }
-  }
-}
-
-// A line has another shuffle exactly when one of its stretches does.
-pub proof fn one_more_part(original: [u32], length: Int, fixed: [Bool], start: Int, end: Int) {
-  require length >= 1, 0 <= start <= end <= original.size < 1 << 48, fixed.size == original.size
-  require is_break(fixed, start - 1), is_break(fixed, end), every at in start..end { not fixed[at] }
-
-  spec stretch = original[start..end]
-  claim if makeup.is_unique(stretch, length) and is_settled(original, length, fixed, start) {
-    is_settled(original, length, fixed, end + 1)
-  }
-
-  claim if is_settled(original, length, fixed, original.size) { makeup.is_unique(stretch, length) }
-
-  if makeup.is_unique(stretch, length) and is_settled(original, length, fixed, start) {
-    prove every other: List<u32> {
-      if is_line_shuffle(other, original, length, fixed) {
-        every at in 0..min(end + 1, original.size) { other[at] == original[at] }
-      }
-    } by {
-      prove is_same(other[start..end], stretch, length)
-      prove other[start..end] == stretch
-    }
-  }
-
-  if is_settled(original, length, fixed, original.size) {
-    if stretch.size <= length {
-      makeup.one_fragment(stretch, length)
-    } else {
-      prove every other: List<u32> {
-        if is_same(other, stretch, length) { other == stretch }
-      } by {
-        spec whole = original[..start] + other + original[end..]
-        ends.same_ends(other, stretch, length)
-        prove whole[start..end] == other
-        replacing_part(original, whole, original, length, fixed, start, end)
-        prove whole == original
-      }
-    }
-  }
-}
-
-// Turning a pinned ring doesn't change whether it has another shuffle.
-pub proof fn only_when_settled(request: Request<u32>) {
-  require request.is_valid(), not request.is_free_ring()
-
-  spec turn = request.turn()
-  spec line = turned(request.symbols, turn)
-  spec fixed = turned(request.fixed, turn)
-  claim request.allows_only_original() == is_settled(line, request.length, fixed, line.size)
-
-  if is_settled(line, request.length, fixed, line.size) {
-    prove every other: List<u32> {
-      if request.allows(other) { other == request.symbols }
-    } by {
-      prove turned(other, turn) == line
-      around.undoing(other, turn)
-      around.undoing(request.symbols, turn)
-    }
-  }
-
-  if request.allows_only_original() {
-    prove every other: List<u32> {
-      if is_line_shuffle(other, line, request.length, fixed) { other == line }
-    } by {
-      spec back = turned(other, line.size - turn)
-      around.undoing(other, line.size - turn)
-      turning_back(request, back)
-      prove back == request.symbols
-    }
-  }
-}
-
-// A shuffle has no new symbols, so labels can spell every one.
-pub proof fn spelling_only<T: Owned>(labeled: Request<u32>, alphabet: [T], request: Request<T>) {
-  require is_spelling(labeled, alphabet, request), labeled.is_valid()
-  claim labeled.allows_only_original() == request.allows_only_original()
-
-  if labeled.allows_only_original() {
-    prove every other: List<T> {
-      if request.allows(other) { request.is_original(other) }
-    } by {
-      spec labels = makeup.labels_of(alphabet, other)
-      no_new_symbols(request, other)
-      prove makeup.is_known(alphabet, other)
-      spelling(labeled, alphabet, request, labels, other)
-      spelling_original(labeled, alphabet, request, labels, other)
-    }
-  }
-
-  if request.allows_only_original() {
-    prove every other: List<u32> {
-      if labeled.allows(other) { labeled.is_original(other) }
-    } by {
-      spec symbols = makeup.symbols_of(alphabet, other)
-      no_new_symbols(labeled, other)
-      prove other.all(label => label < alphabet.size)
-      spelling(labeled, alphabet, request, other, symbols)
-      spelling_original(labeled, alphabet, request, other, symbols)
-    }
-  }
-}
-
-proof fn spelling_original<T: Owned>(
-  labeled: Request<u32>,
-  alphabet: [T],
-  request: Request<T>,
-  labels: [u32],
-  symbols: [T],
-) {
-  require is_spelling(labeled, alphabet, request), makeup.spells(labels, alphabet, symbols)
-  claim labeled.is_original(labels) == request.is_original(symbols)
-
-  spelling_equal(alphabet, labels, labeled.symbols, symbols, request.symbols)
-  prove every turn in 0..request.symbols.size + 1 {
-    identical(turned(labels, turn), labeled.symbols)
-      == identical(turned(symbols, turn), request.symbols)
-  } by {
-    spelling_turned(alphabet, labels, symbols, turn)
-    spelling_equal(
-      alphabet,
-      turned(labels, turn),
-      labeled.symbols,
-      turned(symbols, turn),
-      request.symbols,
-    )
-  }
-}
-
-proof fn spelling_equal<T: Owned>(
-  alphabet: [T],
-  a: [u32],
-  b: [u32],
-  a_symbols: [T],
-  b_symbols: [T],
-) {
-  require makeup.is_alphabet(alphabet),
-    makeup.spells(a, alphabet, a_symbols),
-    makeup.spells(b, alphabet, b_symbols)
-  claim (a == b) == identical(a_symbols, b_symbols)
-}
-
-proof fn no_new_symbols<T: Owned>(request: Request<T>, other: [T]) {
-  require request.is_valid(), request.allows(other)
-  claim every symbol in other { request.symbols.count_of(symbol) > 0 }
-
-  spec symbols = request.symbols
-  if not request.circular { whole_is_same(other, symbols, request.length, request.fixed) }
-  prove every symbol in other { symbols.count_of(symbol) == other.count_of(symbol) } by {
-    makeup.single_symbol(other, symbol)
-    makeup.single_symbol(symbols, symbol)
-    makeup.single_symbol(other + other, symbol)
-    makeup.single_symbol(symbols + symbols, symbol)
-    if request.circular {
-      prove around.ring_occurrences(other, [symbol]) == around.ring_occurrences(symbols, [symbol])
-    }
-  }
 }
