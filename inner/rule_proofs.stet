@@ -237,7 +237,8 @@ pub proof fn spelling_only<T: Owned>(labeled: Request<u32>, alphabet: [T], reque
       if request.allows(other) { request.is_original(other) }
     } by {
       spec labels = makeup.labels_of(alphabet, other)
-      no_new_symbols(request, other)
+      nothing_is_lost(request, other)
+      prove every symbol in other { request.symbols.count_of(symbol) > 0 }
       prove makeup.is_known(alphabet, other)
       spelling(labeled, alphabet, request, labels, other)
       spelling_original(labeled, alphabet, request, labels, other)
@@ -249,7 +250,8 @@ pub proof fn spelling_only<T: Owned>(labeled: Request<u32>, alphabet: [T], reque
       if labeled.allows(other) { labeled.is_original(other) }
     } by {
       spec symbols = makeup.symbols_of(alphabet, other)
-      no_new_symbols(labeled, other)
+      nothing_is_lost(labeled, other)
+      prove every label in other { labeled.symbols.count_of(label) > 0 }
       prove other.all(label => label < alphabet.size)
       spelling(labeled, alphabet, request, other, symbols)
       spelling_original(labeled, alphabet, request, other, symbols)
@@ -296,19 +298,45 @@ proof fn spelling_equal<T: Owned>(
   claim (a == b) == identical(a_symbols, b_symbols)
 }
 
-proof fn no_new_symbols<T: Owned>(request: Request<T>, other: [T]) {
+// What follows for single symbols.
+
+pub proof fn nothing_is_lost<T: Owned>(request: Request<T>, other: [T]) {
   require request.is_valid(), request.allows(other)
-  claim every symbol in other { request.symbols.count_of(symbol) > 0 }
+  claim every symbol: T { other.count_of(symbol) == request.symbols.count_of(symbol) }
 
   spec symbols = request.symbols
   if not request.circular { whole_is_same(other, symbols, request.length, request.fixed) }
-  prove every symbol in other { symbols.count_of(symbol) == other.count_of(symbol) } by {
+  prove every symbol: T { other.count_of(symbol) == symbols.count_of(symbol) } by {
     makeup.single_symbol(other, symbol)
     makeup.single_symbol(symbols, symbol)
     makeup.single_symbol(other + other, symbol)
     makeup.single_symbol(symbols + symbols, symbol)
-    if request.circular {
+    if request.circular and symbols.size > 0 {
       prove around.ring_occurrences(other, [symbol]) == around.ring_occurrences(symbols, [symbol])
     }
   }
+}
+
+pub proof fn nothing_crosses<T: Owned>(
+  request: Request<T>,
+  other: [T],
+  start: Int,
+  end: Int,
+  symbol: T,
+) {
+  require request.is_valid(), request.allows(other), request.encloses(start, end)
+  claim other[start..end].count_of(symbol) == request.symbols[start..end].count_of(symbol)
+
+  spec turn = request.turn()
+  spec fixed = turned(request.fixed, turn)
+  prove turn <= start and not request.is_free_ring()
+  prove is_break(fixed, start - turn - 1) and is_break(fixed, end - turn)
+  prove identical(turned(other, turn)[start - turn..end - turn], other[start..end])
+  prove identical(
+    turned(request.symbols, turn)[start - turn..end - turn],
+    request.symbols[start..end],
+  )
+  prove is_same(other[start..end], request.symbols[start..end], request.length)
+  makeup.single_symbol(other[start..end], symbol)
+  makeup.single_symbol(request.symbols[start..end], symbol)
 }

@@ -42,6 +42,13 @@ pub spec fn Request.is_valid(self) -> Bool {
 // The sequence is a ring that no separator pins in place.
 pub spec fn Request.is_free_ring(self) -> Bool { @circular and not @fixed.has(true) }
 
+// On each side of `start..end` there's a separator, or an end of a line.
+pub spec fn Request.encloses(self, start: Int, end: Int) -> Bool {
+  0 <= start <= end <= @fixed.size
+    and (if start == 0 { not @circular } else { @fixed[start - 1] })
+    and (if end == @fixed.size { not @circular } else { @fixed[end] })
+}
+
 pub spec fn Request.turn(self) -> Int {
   if @circular { @fixed.find(true) else 0 } else { 0 }
 }
