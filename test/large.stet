@@ -1,6 +1,6 @@
 // Shuffles sequences of millions of symbols, and checks their fragments with a plain counter.
 
-import fragments { Shuffler }
+import fragments { InvalidInput, Shuffler }
 import random
 
 const size = 3_000_000
@@ -54,7 +54,34 @@ fn check(name: Str, symbols: [u8], length: Size, circular: Bool, recorded: Int) 
   }
 }
 
+fn check_verdict(name: Str, symbols: [Int], circular: Bool, expected: Bool) {
+  if Shuffler<Int>.new(symbols, 2, circular: circular).has_only_original() != expected {
+    fail Mismatch { what: "{name}: has_only_original isn't {expected}" }
+  }
+}
+
+// Repeats that nest a million deep leave no choice, until one more symbol interleaves with them.
+fn check_verdicts() {
+  nested = List.filled_by(size - 1, at => min(at, size - 2 - at))
+  check_verdict("nested line", nested, circular: false, expected: true)
+  check_verdict("nested ring", nested[1..], circular: true, expected: true)
+  check_verdict("interleaved line", nested + [size / 4], circular: false, expected: false)
+  check_verdict("periodic ring", nested[..3].repeat(size / 3), circular: true, expected: true)
+}
+
+fn check_limit() {
+  _ = Shuffler<u8>.new(List.filled((1 << 30) + 1, u8(0)), 2) catch InvalidInput(problem) {
+    if "{problem}" == "the sequence has 1073741825 symbols, and the most is 1073741824" { return }
+    fail Mismatch { what: "too many symbols were refused with: {problem}" }
+  }
+
+  fail Mismatch { what: "too many symbols were accepted" }
+}
+
 fn main() {
+  check_verdicts()
+  check_limit()
+
   var rng = random.new(1)
   plain = List.filled_by(size, _ => u8(rng.below(4)))
   divided = plain.map(symbol => if rng.below(200) == 0 { separator } else { symbol })

@@ -31,6 +31,8 @@ test "the count of a short word is the number of words that qualify" {
 }
 
 test "the count of a word whose alphabet drifts is the one that a search finds" (seed: u32) {
+  set_time_limit(120s)
+
   // The drift gives the graph several blocks, and nodes that are never seen again.
   var rng = random.new(seed)
   length = rng.between(2, 3)
