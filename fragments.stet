@@ -187,7 +187,7 @@ pub fn Shuffler.draw(self, edit rng: random.Rng) -> List<T> fails OnlyOriginal {
 // zeros, may keep a draw from ending. If `below` fails, the draw fails in the same way.
 pub fn Shuffler.draw_with<T, E>(self, below: fn(Int) -> Int fails E) -> List<T>
     fails OnlyOriginal | E uses nothing {
-  claim if @has_only_original() { fails OnlyOriginal }
+  claim (fails OnlyOriginal) == @has_only_original()
   claim if succeeds { @request.allows(result) }
 
   shuffled = match @shape {
