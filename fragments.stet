@@ -82,10 +82,7 @@ pub fn shuffle_text(
   claim if succeeds and not request.is_free_ring() { not request.allows_only_original() }
   claim if succeeds { request.allows(result.char_list()) }
 
-  chars = shuffle(text.char_list(), length, edit rng, separators.char_list(), circular)
-  shuffled = Text.from_chars(chars)
-  prove shuffled.char_list() == chars
-  shuffled
+  Text.from_chars(shuffle(text.char_list(), length, edit rng, separators.char_list(), circular))
 }
 
 // A sequence that's ready to be shuffled any number of times. Inside it, each symbol is its
@@ -127,7 +124,6 @@ pub fn Shuffler.new(
   is_separator = alphabet.map(symbol => fixed.has(symbol))
   spec request = request_for(symbols, length, separators, circular)
   spec in_labels = Request { symbols: labeled.at, length, fixed: request.fixed, circular }
-  prove request.fixed == separator_places(labeled.at, is_separator)
   shape = shape_of(labeled.at, length, is_separator, circular)
   Shuffler { alphabet, shape, request: proof_only(request), labeled: proof_only(in_labels) }
 }
@@ -195,15 +191,12 @@ pub fn Shuffler.draw_with<T, E>(self, below: fn(Int) -> Int fails E) -> List<T>
     :ring(ring) => ring.draw(n => checked_below(n, below))
     :line(line, turn) => {
       var turned = line.draw(n => checked_below(n, below))
-      spec straight = turned
       turned.rotate_right(turn)
-      prove around.turned(turned, turn) == straight
       proof rules.turning_back(@labeled, turned)
       turned
     }
   }
 
-  prove @labeled.allows(shuffled)
   drawn = shuffled.map(label => @alphabet[label])
   proof rules.spelling(@labeled, @alphabet, @request, shuffled, drawn)
   drawn

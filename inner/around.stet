@@ -34,11 +34,6 @@ pub spec fn turned<T: Exact>(items: [T], turn: Int) -> [T] {
   if 0 < turn <= items.size { items[turn..] + items[..turn] } else { items }
 }
 
-pub proof fn undoing(ring: [u32], turn: Int) {
-  require 0 <= turn <= ring.size
-  claim turned(turned(ring, turn), ring.size - turn) == ring
-}
-
 pub proof fn turning(ring: [u32], turn: Int, length: Int) {
   claim is_same_ring(turned(ring, turn), ring, length)
 
@@ -59,9 +54,6 @@ proof fn either_order(a: [u32], b: [u32], fragment: [u32]) {
 
   with_before(a, (b + a) + (b + a), a.size + b.size, fragment)
   with_before(a + b, a + (b + a), a.size + b.size, fragment)
-  prove ((b + a) + (b + a))[..a.size + b.size] == b + a
-  prove (a + (b + a))[..a.size + b.size] == a + b
-  prove a + ((b + a) + (b + a)) == (a + b) + (a + (b + a))
 }
 
 // Lines that have the same fragments still do when each is closed into a ring.
@@ -74,7 +66,6 @@ pub proof fn closing(a: [u32], b: [u32], length: Int) {
     ends.same_ends(a, b, reach)
     makeup.replacing([], a, b, a, reach)
     makeup.replacing(b, a, b, [], reach)
-    prove is_same(a + a, b + a, reach) and is_same(b + a, b + b, reach)
   }
 }
 
@@ -85,8 +76,6 @@ pub proof fn unrolling(ring: [u32], head: [u32], fragment: [u32]) {
     == occurrences(ring + head, fragment) - occurrences(head, fragment)
 
   prove ring[..head.size] == head
-
-  with_before(ring, ring, head.size, fragment)
 }
 
 // Each lap of such a walk adds the same fragments, even if it's shorter than they are.
@@ -101,8 +90,6 @@ pub proof fn repeating(lap: [u32], laps: Int, head: [u32], fragment: [u32]) {
     spec earlier = lap.repeat(laps - 1)
     repeating(lap, laps - 1, head, fragment)
     with_before(earlier, lap + head, head.size, fragment)
-    prove lap.repeat(laps) + head == earlier + (lap + head)
-    prove (earlier + (lap + head))[..earlier.size + head.size] == earlier + head
   }
 }
 
@@ -114,12 +101,7 @@ pub proof fn one_round(ring: [u32], length: Int) {
   prove every other: List<u32> {
     if is_same_ring(other, ring, length) { is_rotation(other, ring) }
   } by {
-    if ring.size == 0 {
-      prove turned(other, 0) == ring
-    } else {
-      aligning(other, ring, ring.size)
-      prove turned(other, alignment(other, ring, ring.size)) == ring
-    }
+    if ring.size > 0 { aligning(other, ring, ring.size) }
   }
 }
 
@@ -134,8 +116,6 @@ pub proof fn cutting(ring: [u32], length: Int, cut: Int) {
 
   spec from_cut = turned(ring, cut)
   turning(ring, cut, length)
-  prove (from_cut + from_cut[..length - 1])[1..]
-    == unrolled[cut + 1..ring.size] + unrolled[..cut + length - 1]
   prove every other: List<u32> {
     if is_same_ring(other, ring, length) { is_rotation(other, ring) }
   } by {
@@ -165,9 +145,6 @@ proof fn aligning(other: [u32], ring: [u32], length: Int) {
   unrolling(other, other[..length - 1], fragment)
   makeup.occurring(ring + ring[..length - 1], 0, length)
   prove (ring + ring[..length - 1])[0..length] == fragment
-  prove occurrences(ring[..length - 1], fragment) == 0
-  prove occurrences(other + other[..length - 1], fragment) > 0
-  prove (other + other[..length - 1])[turn..turn + length] == fragment
 }
 
 // Rings with the same fragments that start alike have the same fragments as lines, too.
@@ -183,7 +160,6 @@ proof fn opening(a: [u32], b: [u32], length: Int) {
     }
   } by {
     unrolling(a, head, fragment)
-    unrolling(b, head, fragment)
   }
 
   makeup.dropping_first(a + head, b + head, length - 1)
@@ -213,9 +189,6 @@ pub proof fn spelling<T: Owned>(
       }
     } by {
       makeup.in_symbols(alphabet, a, a_symbols, fragment)
-      makeup.in_symbols(alphabet, b, b_symbols, fragment)
-      makeup.in_symbols(alphabet, a + a, a_symbols + a_symbols, fragment)
-      makeup.in_symbols(alphabet, b + b, b_symbols + b_symbols, fragment)
     }
   }
 
@@ -226,9 +199,6 @@ pub proof fn spelling<T: Owned>(
       }
     } by {
       makeup.in_labels(alphabet, a, a_symbols, fragment)
-      makeup.in_labels(alphabet, b, b_symbols, fragment)
-      makeup.in_labels(alphabet, a + a, a_symbols + a_symbols, fragment)
-      makeup.in_labels(alphabet, b + b, b_symbols + b_symbols, fragment)
     }
   }
 }

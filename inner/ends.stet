@@ -13,14 +13,10 @@ pub proof fn same_ends(a: [u32], b: [u32], length: Int) {
     spec head = a[..length - 1]
     same_extensions(a, b, length, head, all_symbols)
     first_is_not_preceded(a, head)
-    first_is_not_preceded(b, head)
-    prove b[..length - 1] == head
 
     spec tail = a[a.size - length + 1..]
     same_extensions(a, b, length, tail, all_symbols)
     last_is_not_followed(a, tail)
-    last_is_not_followed(b, tail)
-    prove ends_in(b, tail)
   }
 }
 
@@ -88,14 +84,5 @@ proof fn one_more_symbol(symbols: [u32], word: [u32], limit: Int) {
 
   decreases limit
 
-  if limit > 0 {
-    one_more_symbol(symbols, word, limit - 1)
-    spec symbol = u32(limit - 1)
-    if last >= 0 {
-      prove ends_in(symbols, [symbol] + word)
-        == (word.size <= last and ends_in(symbols, word) and symbols[last - word.size] == symbol)
-      prove ends_in(symbols, word + [symbol])
-        == (ends_in(symbols[..last], word) and symbols[last] == symbol)
-    }
-  }
+  if limit > 0 { one_more_symbol(symbols, word, limit - 1) }
 }

@@ -8,9 +8,9 @@ import ./labels
 import ./makeup
 import ./overlaps { Overlaps }
 import ./products
+import ./routes { Routes, spells_all }
 import ./rules { is_line_shuffle, is_settled }
 import ./swaps
-import ./routes { Routes, spells_all }
 
 // Only the stretches that have more than one shuffle are listed.
 pub type Line {
@@ -37,7 +37,6 @@ pub fn Line.new(take symbols: List<u32>, length: Int, is_separator: [Bool]) -> L
   spec fixed = separator_places(symbols, is_separator)
   var stretches = List<Stretch>(), start = 0
   for end in 0..symbols.size + 1 {
-    invariant 0 <= start <= end and rules.is_break(fixed, start - 1)
     invariant if stretches.is_empty() {
       is_settled(symbols, length, fixed, start)
     } else {
@@ -46,7 +45,6 @@ pub fn Line.new(take symbols: List<u32>, length: Int, is_separator: [Bool]) -> L
 
     invariant are_stretches_of(stretches, symbols, length, fixed)
       and every stretch in stretches { stretch.end <= start }
-    invariant every at in start..min(end, symbols.size) { not fixed[at] }
 
     if end < symbols.size and not is_separator[symbols[end]] { continue }
     if graph_of(symbols[start..end], length) is some(overlaps) {
@@ -68,7 +66,6 @@ fn graph_of(stretch: [u32], length: Int) -> Overlaps? {
   claim (result is none) == makeup.is_unique(stretch, length)
   claim if result is some(overlaps) { overlaps.describes(stretch, length) }
 
-  proof if stretch.size <= length { makeup.one_fragment(stretch, length) }
   if stretch.size <= length { return none }
   nodes = labels.of_fragments(stretch, length - 1)
   if not swaps.has_other(stretch, nodes, length) { return none }
@@ -86,6 +83,7 @@ pub fn Line.draw<E>(self, below: fn(Int) -> Int fails E) -> List<u32> fails E {
 
   var shuffled = copy @original
   for stretch in @stretches {
+    // Replacing one stretch leaves the fragments of the others, and of the whole, as they were.
     invariant is_line_shuffle(shuffled, @original, @length, @fixed)
 
     route = stretch.routes.draw(1, below)
@@ -134,9 +132,5 @@ proof fn one_more_stretch(
   claim is_line_shuffle(after, original, length, fixed)
 
   spec stop = stretch.end + length - 1
-  prove route.size == stretch.end - stretch.start
-  prove before[stretch.start..stop] == original[stretch.start..stop]
-  prove after[stretch.start..stop]
-    == route + stretch.routes.overlaps.origin.word(stretch.routes.overlaps.end)
   rules.replacing_part(before, after, original, length, fixed, stretch.start, stop)
 }

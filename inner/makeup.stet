@@ -74,17 +74,6 @@ pub proof fn finding(a: [u32], b: [u32], at: Int, length: Int) {
   occurring(a, at, length)
 }
 
-pub proof fn one_fragment(symbols: [u32], length: Int) {
-  require symbols.size <= length, symbols.size < 1 << 48
-  claim is_unique(symbols, length)
-
-  prove every other: List<u32> {
-    if is_same(other, symbols, length) { other == symbols }
-  } by {
-    if symbols.size > 0 { finding(other, symbols, 0, symbols.size) }
-  }
-}
-
 pub proof fn replacing(before: [u32], a: [u32], b: [u32], after: [u32], length: Int) {
   require can_replace(a, b, length)
   claim is_same(before + a + after, before + b + after, length)
@@ -106,8 +95,6 @@ pub proof fn dropping_first(a: [u32], b: [u32], overlap: Int) {
   require 0 <= overlap < a.size, is_same(a, b, overlap + 1), a[..overlap + 1] == b[..overlap + 1]
   claim is_same(a[1..], b[1..], overlap + 1)
 
-  prove a[..1] + a[1..] == a and b[..1] + b[1..] == b
-  prove a[..1] == b[..1] and a[1..][..overlap] == b[1..][..overlap]
   prove every fragment: List<u32> {
     if fragment.size <= overlap + 1 {
       occurrences(a[1..], fragment) == occurrences(b[1..], fragment)
@@ -172,7 +159,6 @@ pub proof fn spelling_same<T: Owned>(
       }
     } by {
       in_symbols(alphabet, a, a_symbols, fragment)
-      in_symbols(alphabet, b, b_symbols, fragment)
     }
   }
 
@@ -181,7 +167,6 @@ pub proof fn spelling_same<T: Owned>(
       if fragment.size <= length { occurrences(a, fragment) == occurrences(b, fragment) }
     } by {
       in_labels(alphabet, a, a_symbols, fragment)
-      in_labels(alphabet, b, b_symbols, fragment)
     }
   }
 }
@@ -195,12 +180,6 @@ pub proof fn in_symbols<T: Exact>(alphabet: [T], labels: [u32], symbols: [T], fr
     } else {
       0
     }
-
-  if is_known(alphabet, fragment) {
-    known_fragment(alphabet, labels, symbols, labels_of(alphabet, fragment), fragment)
-  } else {
-    unknown_fragment(alphabet, labels, symbols, fragment)
-  }
 }
 
 // Counts a fragment of labels by its symbols.
@@ -212,12 +191,6 @@ pub proof fn in_labels<T: Exact>(alphabet: [T], labels: [u32], symbols: [T], fra
     } else {
       0
     }
-
-  if fragment.all(label => label < alphabet.size) {
-    known_fragment(alphabet, labels, symbols, fragment, symbols_of(alphabet, fragment))
-  } else {
-    stray_label(labels, fragment, alphabet.size)
-  }
 }
 
 pub spec fn is_known<T: Exact>(alphabet: [T], symbols: [T]) -> Bool {
@@ -239,49 +212,6 @@ pub spec fn symbols_of<T: Exact>(alphabet: [T], labels: [u32]) -> [T] {
   labels.map(label => alphabet.get(label) else alphabet[0])
 }
 
-proof fn stray_label(labels: [u32], fragment: [u32], limit: Int) {
-  require labels.all(label => label < limit), not fragment.all(label => label < limit)
-  claim occurrences(labels, fragment) == 0
-  decreases labels.size
-
-  if labels.size > 0 { stray_label(labels[..labels.size - 1], fragment, limit) }
-}
-
 spec fn label_of<T: Exact>(alphabet: [T], symbol: T) -> u32? {
   u32.of(try alphabet.find_where(other => identical(other, symbol)))
-}
-
-proof fn known_fragment<T: Exact>(
-  alphabet: [T],
-  labels: [u32],
-  symbols: [T],
-  fragment_labels: [u32],
-  fragment: [T],
-) {
-  require is_alphabet(alphabet),
-    spells(labels, alphabet, symbols),
-    spells(fragment_labels, alphabet, fragment)
-  claim occurrences(symbols, fragment) == occurrences(labels, fragment_labels)
-  decreases labels.size
-
-  if labels.size > 0 {
-    known_fragment(
-      alphabet,
-      labels[..labels.size - 1],
-      symbols[..labels.size - 1],
-      fragment_labels,
-      fragment,
-    )
-  }
-}
-
-proof fn unknown_fragment<T: Exact>(alphabet: [T], labels: [u32], symbols: [T], fragment: [T]) {
-  require is_alphabet(alphabet), spells(labels, alphabet, symbols)
-  require fragment.any(symbol => label_of(alphabet, symbol) is none)
-  claim occurrences(symbols, fragment) == 0
-  decreases labels.size
-
-  if labels.size > 0 {
-    unknown_fragment(alphabet, labels[..labels.size - 1], symbols[..labels.size - 1], fragment)
-  }
 }

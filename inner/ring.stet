@@ -89,7 +89,6 @@ fn cut_open(unrolled: [u32], nodes: Labels, length: Size, cut: Size) -> (List<u3
   line = unrolled[cut + 1..size].list() + unrolled[..cut + length - 1].list()
   at = nodes.at[cut + 1..size].list() + nodes.at[..cut + 1].list()
   proof same_overlaps(unrolled, overlap, cut, line)
-  prove every i in 0..size { at[i] == nodes.at[before_cut(i, cut, size)] }
   (line, Labels { at, count: nodes.count })
 }
 
@@ -101,21 +100,10 @@ fn lap_counts_of(overlaps: Overlaps) -> List<Int> {
     invariant most_laps >= 0
       and every i in 0..at { is_multiple(overlaps.edges[i].copies, most_laps) }
 
-    spec before = most_laps
     most_laps = most_laps.gcd(edge.copies)
-    prove every i in 0..at { is_multiple(overlaps.edges[i].copies, most_laps) } by {
-      multiple_of_multiple(overlaps.edges[i].copies, before, most_laps)
-    }
   }
 
-  lap_counts = List.filled_by(most_laps, at => at + 1).filter(laps => most_laps % laps == 0)
-  prove every laps in lap_counts {
-    every edge in overlaps.edges { laps >= 1 and edge.copies % laps == 0 }
-  } by {
-    multiple_of_multiple(edge.copies, most_laps, laps)
-  }
-
-  lap_counts
+  List.filled_by(most_laps, at => at + 1).filter(laps => most_laps % laps == 0)
 }
 
 // The chance that last exits form a tree is the same for any number of laps, so it's left out.
@@ -153,8 +141,6 @@ pub fn Ring.draw<E>(self, below: fn(Int) -> Int fails E) -> List<u32> fails E {
   laps = if @weights.is_empty() { 1 } else { @lap_counts[lottery.draw(@weights, below)] }
   lap = @routes.draw(laps, below)
   var drawn = lap.repeat(laps)
-  prove ring_of(@routes.overlaps) == @original
-  prove is_same_ring(drawn, @original, @length)
   turn = below(lap.size)
   proof around.turning(drawn, turn, @length)
   drawn.rotate_left(turn)
@@ -177,18 +163,8 @@ proof fn same_overlaps(unrolled: [u32], overlap: Int, cut: Int, line: [u32]) {
   claim every i in 0..size {
     line[i..i + overlap] == unrolled[before_cut(i, cut, size)..before_cut(i, cut, size) + overlap]
   }
-
-  prove line[..size - cut - 1 + overlap] == unrolled[cut + 1..]
-  prove line[size - cut - 1..] == unrolled[..cut + overlap]
 }
 
 spec fn is_multiple(number: Int, factor: Int) -> Bool {
   if factor == 0 { number == 0 } else { number % factor == 0 }
-}
-
-proof fn multiple_of_multiple(a: Int, b: Int, c: Int) {
-  require a >= 0, b >= 0, c >= 0, is_multiple(a, b), is_multiple(b, c)
-  claim is_multiple(a, c)
-
-  if b > 0 { prove a == a / b * (b / c) * c }
 }

@@ -76,8 +76,6 @@ fn all_exits(overlaps: Overlaps, laps: Int) -> List<u32> {
 
   var exits = List<u32>()
   for at, edge in overlaps.edges {
-    invariant if overlaps.divides_into(laps) { lists(overlaps, exits, overlaps.edges[..at], laps) }
-
     spec before = exits
     exits.grow_by(Int(edge.copies) / laps, u32(at))
     proof if overlaps.divides_into(laps) { one_more_edge(overlaps, before, exits, at, laps) }
@@ -214,18 +212,11 @@ proof fn one_more_edge(overlaps: Overlaps, before: [u32], after: [u32], at: Int,
   require every i in before.size..after.size { after[i] == at }
   claim lists(overlaps, after, overlaps.edges[..at + 1], laps)
 
-  spec edge = overlaps.edges[at]
   spec added = after[before.size..]
-  prove laps * added.size == edge.copies
   prove after == before + added
   prove every fragment: List<u32> {
     laps * endings(overlaps, after, fragment)
       == overlaps.origin.tally(overlaps.edges[..at + 1], fragment)
-  } by {
-    prove endings(overlaps, added, fragment)
-      == if ends_in(overlaps.origin.spell(edge), fragment) { added.size } else { 0 }
-    prove endings(overlaps, after, fragment)
-      == endings(overlaps, before, fragment) + endings(overlaps, added, fragment)
   }
 }
 
@@ -246,16 +237,10 @@ proof fn whole_ring(overlaps: Overlaps, ring: [u32], exits: [u32], lap: [u32], l
   spec ring_head = ring[..origin.length - 1]
   spec drawn = lap.repeat(laps)
   prove origin.symbols[..origin.length - 1] == ring_head
-  makeup.empty_fragment(origin.symbols)
-  makeup.empty_fragment(ring_head)
-  prove origin.tally(overlaps.edges, []) == ring.size
   prove laps * endings(overlaps, exits, []) == ring.size
-  prove exits.size > 0
   prove is_joined(overlaps)
   makeup.empty_fragment(lap + head)
   makeup.empty_fragment(head)
-  prove lap.size == endings(overlaps, exits, [])
-  prove drawn.size == ring.size
   prove every fragment: List<u32> {
     if fragment.size <= origin.length {
       ring_occurrences(drawn, fragment) == ring_occurrences(ring, fragment)
@@ -264,8 +249,5 @@ proof fn whole_ring(overlaps: Overlaps, ring: [u32], exits: [u32], lap: [u32], l
     around.repeating(lap, laps, head, fragment)
     around.unrolling(drawn, head, fragment)
     around.unrolling(ring, ring_head, fragment)
-    prove ring_occurrences(ring, fragment) == origin.tally(overlaps.edges, fragment)
-    prove occurrences(lap + head, fragment) - occurrences(head, fragment)
-      == endings(overlaps, exits, fragment)
   }
 }

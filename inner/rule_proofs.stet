@@ -9,7 +9,6 @@ pub proof fn whole_is_same<T: Owned>(other: [T], original: [T], length: Int, fix
   claim is_same(other, original, length)
 
   prove is_break(fixed, -1) and is_break(fixed, fixed.size)
-  prove is_same(other[0..fixed.size], original[0..fixed.size], length)
 }
 
 // Shuffling a part that has no separator leaves a shuffle a shuffle.
@@ -28,7 +27,6 @@ pub proof fn replacing_part(
   require makeup.can_replace(after[from..to], before[from..to], length)
   claim is_line_shuffle(after, original, length, fixed)
 
-  prove keeps_separators(after, original, fixed)
   prove every start in 0..fixed.size + 1 {
     every end in start..fixed.size + 1 {
       if is_break(fixed, start - 1) and is_break(fixed, end) {
@@ -36,7 +34,6 @@ pub proof fn replacing_part(
       }
     }
   } by {
-    prove is_same(before[start..end], original[start..end], length)
     if start <= from and to <= end {
       makeup.replacing(
         before[start..from],
@@ -45,10 +42,6 @@ pub proof fn replacing_part(
         before[to..end],
         length,
       )
-      prove after[start..end] == before[start..from] + after[from..to] + before[to..end]
-      prove before[start..end] == before[start..from] + before[from..to] + before[to..end]
-    } else {
-      prove after[start..end] == before[start..end]
     }
   }
 }
@@ -65,12 +58,7 @@ pub proof fn spelling<T: Owned>(
   claim labeled.allows(labels) == request.allows(symbols)
 
   spec turn = request.turn()
-  prove labeled.turn() == turn
-  prove keeps_separators(labels, labeled.symbols, request.fixed)
-    == keeps_separators(symbols, request.symbols, request.fixed)
   around.spelling(alphabet, labels, labeled.symbols, symbols, request.symbols, request.length)
-  spelling_turned(alphabet, labels, symbols, turn)
-  spelling_turned(alphabet, labeled.symbols, request.symbols, turn)
   spelling_line(
     alphabet,
     turned(labels, turn),
@@ -80,11 +68,6 @@ pub proof fn spelling<T: Owned>(
     request.length,
     turned(request.fixed, turn),
   )
-}
-
-proof fn spelling_turned<T: Owned>(alphabet: [T], labels: [u32], symbols: [T], turn: Int) {
-  require makeup.spells(labels, alphabet, symbols)
-  claim makeup.spells(turned(labels, turn), alphabet, turned(symbols, turn))
 }
 
 // A shuffle of the turned sequence is a shuffle of the sequence, once it's turned back.
@@ -110,14 +93,6 @@ pub proof fn turning_back(request: Request<u32>, other: [u32]) {
   around.closing(turned(other, turn), turned(request.symbols, turn), request.length)
   around.turning(other, turn, request.length)
   around.turning(request.symbols, turn, request.length)
-
-  prove every at in 0..other.size {
-    if request.fixed[at] { other[at] == request.symbols[at] }
-  } by {
-    spec moved = if at >= turn { at - turn } else { at - turn + other.size }
-    prove turned(request.fixed, turn)[moved]
-    prove turned(other, turn)[moved] == turned(request.symbols, turn)[moved]
-  }
 }
 
 proof fn spelling_line<T: Owned>(
@@ -132,8 +107,6 @@ proof fn spelling_line<T: Owned>(
   require makeup.is_alphabet(alphabet)
   require makeup.spells(a, alphabet, a_symbols), makeup.spells(b, alphabet, b_symbols)
   claim is_line_shuffle(a, b, length, fixed) == is_line_shuffle(a_symbols, b_symbols, length, fixed)
-
-  prove keeps_separators(a, b, fixed) == keeps_separators(a_symbols, b_symbols, fixed)
 
   if keeps_separators(a, b, fixed) {
     prove every start in 0..fixed.size + 1 {
@@ -168,29 +141,14 @@ pub proof fn one_more_part(original: [u32], length: Int, fixed: [Bool], start: I
 
   claim if is_settled(original, length, fixed, original.size) { makeup.is_unique(stretch, length) }
 
-  if makeup.is_unique(stretch, length) and is_settled(original, length, fixed, start) {
-    prove every other: List<u32> {
-      if is_line_shuffle(other, original, length, fixed) {
-        every at in 0..min(end + 1, original.size) { other[at] == original[at] }
-      }
-    } by {
-      prove is_same(other[start..end], stretch, length)
-      prove other[start..end] == stretch
-    }
-  }
-
   if is_settled(original, length, fixed, original.size) {
-    if stretch.size <= length {
-      makeup.one_fragment(stretch, length)
-    } else {
+    if stretch.size > length {
       prove every other: List<u32> {
         if is_same(other, stretch, length) { other == stretch }
       } by {
         spec whole = original[..start] + other + original[end..]
         ends.same_ends(other, stretch, length)
-        prove whole[start..end] == other
         replacing_part(original, whole, original, length, fixed, start, end)
-        prove whole == original
       }
     }
   }
@@ -205,24 +163,12 @@ pub proof fn only_when_settled(request: Request<u32>) {
   spec fixed = turned(request.fixed, turn)
   claim request.allows_only_original() == is_settled(line, request.length, fixed, line.size)
 
-  if is_settled(line, request.length, fixed, line.size) {
-    prove every other: List<u32> {
-      if request.allows(other) { other == request.symbols }
-    } by {
-      prove turned(other, turn) == line
-      around.undoing(other, turn)
-      around.undoing(request.symbols, turn)
-    }
-  }
-
   if request.allows_only_original() {
     prove every other: List<u32> {
       if is_line_shuffle(other, line, request.length, fixed) { other == line }
     } by {
       spec back = turned(other, line.size - turn)
-      around.undoing(other, line.size - turn)
       turning_back(request, back)
-      prove back == request.symbols
     }
   }
 }
@@ -239,7 +185,6 @@ pub proof fn spelling_only<T: Owned>(labeled: Request<u32>, alphabet: [T], reque
       spec labels = makeup.labels_of(alphabet, other)
       nothing_is_lost(request, other)
       prove every symbol in other { request.symbols.count_of(symbol) > 0 }
-      prove makeup.is_known(alphabet, other)
       spelling(labeled, alphabet, request, labels, other)
       spelling_original(labeled, alphabet, request, labels, other)
     }
@@ -254,7 +199,6 @@ pub proof fn spelling_only<T: Owned>(labeled: Request<u32>, alphabet: [T], reque
       prove every label in other { labeled.symbols.count_of(label) > 0 }
       prove other.all(label => label < alphabet.size)
       spelling(labeled, alphabet, request, other, symbols)
-      spelling_original(labeled, alphabet, request, other, symbols)
     }
   }
 }
@@ -268,34 +212,6 @@ proof fn spelling_original<T: Owned>(
 ) {
   require is_spelling(labeled, alphabet, request), makeup.spells(labels, alphabet, symbols)
   claim labeled.is_original(labels) == request.is_original(symbols)
-
-  spelling_equal(alphabet, labels, labeled.symbols, symbols, request.symbols)
-  prove every turn in 0..request.symbols.size + 1 {
-    identical(turned(labels, turn), labeled.symbols)
-      == identical(turned(symbols, turn), request.symbols)
-  } by {
-    spelling_turned(alphabet, labels, symbols, turn)
-    spelling_equal(
-      alphabet,
-      turned(labels, turn),
-      labeled.symbols,
-      turned(symbols, turn),
-      request.symbols,
-    )
-  }
-}
-
-proof fn spelling_equal<T: Owned>(
-  alphabet: [T],
-  a: [u32],
-  b: [u32],
-  a_symbols: [T],
-  b_symbols: [T],
-) {
-  require makeup.is_alphabet(alphabet),
-    makeup.spells(a, alphabet, a_symbols),
-    makeup.spells(b, alphabet, b_symbols)
-  claim (a == b) == identical(a_symbols, b_symbols)
 }
 
 // What follows for single symbols.
@@ -307,13 +223,8 @@ pub proof fn nothing_is_lost<T: Owned>(request: Request<T>, other: [T]) {
   spec symbols = request.symbols
   if not request.circular { whole_is_same(other, symbols, request.length, request.fixed) }
   prove every symbol: T { other.count_of(symbol) == symbols.count_of(symbol) } by {
-    makeup.single_symbol(other, symbol)
-    makeup.single_symbol(symbols, symbol)
     makeup.single_symbol(other + other, symbol)
     makeup.single_symbol(symbols + symbols, symbol)
-    if request.circular and symbols.size > 0 {
-      prove around.ring_occurrences(other, [symbol]) == around.ring_occurrences(symbols, [symbol])
-    }
   }
 }
 
@@ -329,14 +240,7 @@ pub proof fn nothing_crosses<T: Owned>(
 
   spec turn = request.turn()
   spec fixed = turned(request.fixed, turn)
-  prove turn <= start and not request.is_free_ring()
   prove is_break(fixed, start - turn - 1) and is_break(fixed, end - turn)
-  prove identical(turned(other, turn)[start - turn..end - turn], other[start..end])
-  prove identical(
-    turned(request.symbols, turn)[start - turn..end - turn],
-    request.symbols[start..end],
-  )
   prove is_same(other[start..end], request.symbols[start..end], request.length)
   makeup.single_symbol(other[start..end], symbol)
-  makeup.single_symbol(request.symbols[start..end], symbol)
 }

@@ -30,23 +30,6 @@ spec fn is_tried(
     }
 }
 
-proof fn all_tried(symbols: [u32], nodes: [u32], overlap: Int, visits: [Visits]) {
-  require 0 <= overlap <= symbols.size,
-    labels.are_exact(nodes, symbols, overlap),
-    are_visits(visits, nodes)
-  require every at in 0..nodes.size - 1 { is_tried(symbols, nodes, overlap, visits, at) }
-  claim has_no_swap(symbols, overlap)
-
-  prove every swap: Swap { not swap.fits(symbols, overlap) } by {
-    spec (first, first_end, second, second_end) =
-      (swap.first, swap.first_end, swap.second, swap.second_end)
-    prove nodes[first] == nodes[second] and nodes[first_end] == nodes[second_end]
-    prove is_tried(symbols, nodes, overlap, visits, first)
-      and is_tried(symbols, nodes, overlap, visits, second)
-    prove visits[nodes[first_end]].last > second and visits[nodes[first]].last > first
-  }
-}
-
 // A swap makes another shuffle.
 
 spec fn Swap.applied(self, symbols: [u32]) -> [u32] {
@@ -70,9 +53,6 @@ proof fn swapping(symbols: [u32], overlap: Int, swap: Swap) {
   prepending(symbols, swap.first_end, swap.second, from_first, overlap)
   prepending(symbols, swap.second, swap.second_end, from_middle, overlap)
   prepending(symbols, 0, swap.first, from_second, overlap)
-  prove swap.applied(symbols) == symbols[0..swap.first] + from_second
-  prove from_second[overlap] == symbols[swap.second + overlap]
-  prove swap.applied(symbols)[swap.first + overlap] != symbols[swap.first + overlap]
 }
 
 // A part brings its own fragments, if what it's put before starts as what followed it did.
@@ -91,8 +71,6 @@ proof fn prepending(symbols: [u32], start: Int, end: Int, rest: [u32], overlap: 
   } by {
     with_before(symbols[start..end], rest, overlap, fragment)
     with_before(symbols[start..end], symbols[end..], overlap, fragment)
-    prove symbols[start..end] + symbols[end..] == symbols[start..]
-    prove symbols[end..][..overlap] == rest[..overlap]
   }
 }
 
@@ -118,7 +96,6 @@ proof fn only_shuffle(other: [u32], symbols: [u32], overlap: Int) {
   ends.same_ends(other, symbols, overlap + 1)
   if symbols.size > overlap {
     same_first_step(other, symbols, overlap)
-    prove other[..overlap + 1] == symbols[..overlap + 1]
     makeup.dropping_first(other, symbols, overlap)
     no_swap_in_rest(symbols, overlap)
     only_shuffle(other[1..], symbols[1..], overlap)
@@ -149,15 +126,10 @@ proof fn same_first_step(other: [u32], symbols: [u32], overlap: Int) {
   if other[overlap] != symbols[overlap] {
     spec second = place_of(symbols, other[0..overlap + 1])
     finding(other, symbols, 0, overlap + 1)
-    prove symbols[second + overlap] == other[overlap]
-    prove symbols[second..second + overlap] == other[..overlap]
-    prove symbols[second + 1..second + 1 + overlap] == other[1..1 + overlap]
-    prove is_fork(symbols, overlap, second)
 
+    // The shuffle has to take the original's first step somewhere.
     spec back = place_of(other, symbols[0..overlap + 1])
     finding(symbols, other, 0, overlap + 1)
-    prove other[back + overlap] == symbols[overlap]
-    prove other[back..back + overlap] == symbols[0..overlap]
     trapped(other, symbols, overlap, second, back)
     no_way_back(symbols, overlap, second, 0)
   }
@@ -187,7 +159,6 @@ proof fn trapped(other: [u32], symbols: [u32], overlap: Int, second: Int, step: 
     trapped(other, symbols, overlap, second, step - 1)
     spec at = place_of(symbols, other[step - 1..step + overlap])
     finding(other, symbols, step - 1, overlap + 1)
-    prove symbols[at..at + overlap] == other[step - 1..step - 1 + overlap]
     prove symbols[at + 1..at + 1 + overlap] == other[step..step + overlap]
     no_way_back(symbols, overlap, second, at)
   }

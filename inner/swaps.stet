@@ -50,14 +50,6 @@ fn find(symbols: [u32], nodes: Labels, overlap: Size) -> Swap? {
   // This has every position so far whose node is visited again later, and some that are stale.
   var open = List<u32>()
   for second in 0..nodes.at.size - 1 {
-    invariant every j in 0..open.size {
-      open[j] < second and every i in 0..j { open[i] < open[j] }
-    }
-
-    invariant every at in 0..second {
-      if visits[nodes.at[at]].last > second { open.has(u32(at)) }
-    }
-
     invariant every at in 0..second { is_tried(symbols, nodes.at, overlap, visits, at) }
 
     open.push(u32(second))
@@ -66,8 +58,8 @@ fn find(symbols: [u32], nodes: Labels, overlap: Size) -> Swap? {
         open[j] <= second and every i in 0..j { open[i] < open[j] }
       }
 
-      invariant every at2 in 0..second + 1 {
-        if visits[nodes.at[at2]].last > second { open.has(u32(at2)) }
+      invariant every earlier in 0..second + 1 {
+        if visits[nodes.at[earlier]].last > second { open.has(u32(earlier)) }
       }
 
       decreases open.size
@@ -82,11 +74,8 @@ fn find(symbols: [u32], nodes: Labels, overlap: Size) -> Swap? {
         and symbols[first + overlap] != symbols[second + overlap] {
       return Swap { first, first_end, second, second_end: visits[nodes.at[first_end]].last }
     }
-
-    prove is_tried(symbols, nodes.at, overlap, visits, second)
   }
 
-  proof all_tried(symbols, nodes.at, overlap, visits)
   none
 }
 
@@ -98,7 +87,6 @@ fn visits_of(nodes: Labels) -> List<Visits> {
 
   var visits = List.filled(nodes.count, Visits { first: u32.max_value(), last: 0 })
   for at, node in nodes.at {
-    invariant are_visits(visits, nodes.at[..at])
     invariant every other in 0..visits.size {
       visits[other].first == u32.max_value()
         or (visits[other].first < at and nodes.at[visits[other].first] == other)
