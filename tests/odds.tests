@@ -73,19 +73,23 @@ test "the draws of a line with billions of shuffles are spread evenly over them"
   (word, length) = each(
     ("aaaaaaaaaaaabbbbbbbbbcccccddde", 1),
     ("abcbacabcacbbacaabbccabcbacbabacbbcaacab", 2),
+    ("abcabcabcabcabcabcabcabcabcabcabacbacbabcbcaaca", 2),
     ("abcbacabcacbbacaabcdedfeddefdfeefdeffdfed", 2),
     ("aaabababbbaabbabaabbbbaaaabbababbaaabaabbbabbaababaabbbaabab", 3),
   )
-  var walks = Walks.of_line(word, length), rng = random.new(1)
-  var early = List.filled(50, 0), late = List.filled(50, 0)
+  var walks = Walks.of_line(word, length), backward = Walks.of_line(word.bytes.reversed(), length)
+  var by_start = List.filled(50, 0), by_end = List.filled(50, 0), by_remainder = List.filled(50, 0)
+  var rng = random.new(1)
   shuffler = Shuffler<u8>.new(word, length)
   for _ in 0..5_000 {
-    // A rank's leading digits come from a word's first symbols, and its final ones from its last.
-    (rank, total) = walks.rank(shuffler.draw(edit rng))
+    // A rank's leading digits come from a word's first symbols. The last exits show at its end.
+    shuffled = shuffler.draw(edit rng)
+    (rank, total) = walks.rank(shuffled)
     expect total > 1_000_000_000
-    early[Int(rank * 50 / total)] += 1
-    late[Int(rank % 50)] += 1
+    by_start[Int(rank * 50 / total)] += 1
+    by_end[Int(backward.rank(shuffled.reversed()).0 * 50 / total)] += 1
+    by_remainder[Int(rank % 50)] += 1
   }
 
-  expect look_even(early) and look_even(late)
+  expect look_even(by_start) and look_even(by_end) and look_even(by_remainder)
 }
