@@ -24,3 +24,4 @@
 - A ring's fragments run on from its end to its start.
 - A fragment length of the sequence's size or more is allowed, and leaves only the original. So does
   an empty sequence.
+- A seed gives the same shuffle as in earlier versions, so that a published result can be repeated.
