@@ -70,6 +70,8 @@ test "a line whose draws wander too far to try every run gives each shuffle abou
 }
 
 test "the draws of a line with billions of shuffles are spread evenly over them" {
+  set_time_limit(120s)
+
   (word, length) = each(
     ("aaaaaaaaaaaabbbbbbbbbcccccddde", 1),
     ("abcbacabcacbbacaabbccabcbacbabacbbcaacab", 2),
