@@ -30,9 +30,12 @@ test "the determinant is the one that plain elimination finds" (seed: u32) {
   var rng = random.new(seed)
   size = rng.between(0, 30)
   most_links = rng.between(1, 6)
+
+  // An edge can have more copies than the primes are large.
+  heaviest = each(1_000, 2 * modular.prime_limit)
   rows = List.filled_by(size, _ => {
     links = List.filled_by(rng.between(1, most_links), _ => {
-      Link { column: u32(rng.below(size)), weight: u32(rng.between(1, 1_000)) }
+      Link { column: u32(rng.below(size)), weight: u32(rng.between(1, heaviest)) }
     })
 
     Row { diagonal: u32(links.sum(link => link.weight) + rng.between(1, 3)), links }
