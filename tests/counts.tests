@@ -1,5 +1,5 @@
 // Exact counts that are too large for a search to reach: of many stretches, of many parts that
-// follow each other, and of fragments with many copies.
+// follow each other, of fragments with many copies, and of rings with many laps.
 
 import big { Nat }
 import fragments { Shuffler }
@@ -46,4 +46,20 @@ test "a line with hundreds of copies of each pair has the count of Whittle's for
   }
 
   expect Shuffler<u8>.new(word, 2).count().mul(denominator) == numerator
+}
+
+test "a necklace of up to hundreds of laps has the count that its rotations give" {
+  // By Burnside's lemma, the count is the mean number of words that a rotation leaves as they are.
+  each_color = each(67, 128, 134, 210, 243, 360)
+  size = 2 * each_color
+  var unchanged = Nat.zero()
+  for turn in 0..size {
+    lap = size.gcd(turn)
+    if lap % 2 == 1 { continue }
+    words = factorial(lap).div_rem(factorial(lap / 2).pow(2)) else panic("a factorial isn't 0")
+    unchanged = unchanged.add(words.quotient)
+  }
+
+  shuffler = Shuffler<u8>.new("ab".repeat(each_color), 1, circular: true)
+  expect times(shuffler.count(), size) == unchanged
 }

@@ -97,6 +97,19 @@ test "a Fibonacci ring has no other at some lengths, though its graph forks" {
   }
 }
 
+test "a ring is refused and counted alike when each symbol is drawn out into a long run" {
+  // The graph then has hundreds of nodes with no choice, and its forks come late.
+  run = 100
+  for group in model.ring_groups("abc", each(2..=6), 2) {
+    for ring in group {
+      word = ring.flat_map(symbol => List.filled_by(run, at => (symbol, at)))
+      shuffler = Shuffler<(u8, Int)>.new(word, 2, circular: true)
+      expect shuffler.has_only_original() == (group.size == 1)
+      expect shuffler.count() == Nat.from_u64(u64(group.size))
+    }
+  }
+}
+
 test "every ring is equally likely, even one that repeats itself, and so is each rotation of it" {
   (alphabet, size, length) = each(("abc", 4, 1), ("abc", 6, 2), ("ab", 8, 3), ("ab", 10, 4))
   for group in model.ring_groups(alphabet, size, length) {
