@@ -179,8 +179,9 @@ pub fn Shuffler.draw(self, edit rng: random.Rng) -> List<T> fails OnlyOriginal {
 }
 
 // Like `draw`, with your own random numbers. `below(n)` has to return one of 0 to n - 1, each
-// equally likely. A number outside that range panics, and numbers that aren't random, such as all
-// zeros, may keep a draw from ending. If `below` fails, the draw fails in the same way.
+// equally likely, for any n from 1 to 2^32. Any other answer panics, and numbers that aren't
+// random, such as all zeros, may keep a draw from ending. If `below` fails, the draw fails in the
+// same way.
 pub fn Shuffler.draw_with<T, E>(self, below: fn(Int) -> Int fails E) -> List<T>
     fails OnlyOriginal | E uses nothing {
   claim (fails OnlyOriginal) == @has_only_original()

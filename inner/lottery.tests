@@ -13,3 +13,23 @@ test "large weights are drawn in proportion" {
   for _ in 0..5_000 { firsts += Int(draw(weights, n => rng.below(n)) == 0) }
   expect (firsts - 1_000).abs() < 115  // This is four standard deviations.
 }
+
+// Answers the requests in turn. Returns the winner, and the limit of each request.
+fn scripted(weights: [u64], answers: [Int]) -> (Int, List<Int>) {
+  var limits = List<Int>()
+  winner = draw(weights.map(weight => Nat.from_u64(weight)), n => {
+    limits.push(n)
+    answers[limits.size - 1]
+  })
+
+  (winner, limits)
+}
+
+test "a large ticket is drawn from whole pieces, and again if it's just past the last" {
+  piece = 1 << 32
+  weights = [u64(piece), u64(piece + 1)]
+  expect scripted(weights, [0, piece - 1]) == (0, [3, piece])
+  expect scripted(weights, [1, 0]) == (1, [3, piece])
+  expect scripted(weights, [2, 0]) == (1, [3, piece])
+  expect scripted(weights, [2, 1, 0, 0]) == (0, [3, piece, 3, piece])
+}
