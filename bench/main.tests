@@ -1,0 +1,9 @@
+import fragments { Shuffler }
+import random
+
+fn has_shuffles(kind: Kind, size: Size) -> Bool {
+  var rng = random.new(1)
+  not Shuffler<Int>.new(sequence(kind, size, edit rng), 2, [separator]).has_only_original()
+}
+
+test "the worst case can be timed at a round size" { expect has_shuffles(:there_and_back, 100_000) }
