@@ -7,3 +7,7 @@ fn has_shuffles(kind: Kind, size: Size) -> Bool {
 }
 
 test "the worst case can be timed at a round size" { expect has_shuffles(:there_and_back, 100_000) }
+
+test "every kind of sequence has shuffles to time, at odd and even sizes" {
+  expect has_shuffles(each(Kind.all), each(200..=211))
+}
