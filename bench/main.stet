@@ -23,7 +23,7 @@ fn sequence(kind: Kind, size: Size, edit rng: random.Rng) -> List<Int> {
     :sessions =>
       List.filled_by(size, _ => if rng.below(30) == 0 { separator } else { rng.below(6) })
     // The worst case for a draw: once around a loop of distinct symbols, and then back again.
-    :there_and_back => List.filled_by(size, at => min(at, size - 1 - at) % (size / 2))
+    :there_and_back => List.filled_by(size, at => min(at, size - at) % (size / 2))
   }
 }
 
