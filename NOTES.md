@@ -8,6 +8,11 @@
 - **Are a circular sequence's rotations different shuffles?** Here they aren't: a ring is counted
   once, and is as likely as any other ring, wherever it's cut open. But a fixed separator pins the
   ring in place, so a ring that has one is compared position by position.
+- **Should a count that's out of reach be refused?** The spec sets no limit, so here `count()` can't
+  fail, and runs until it ends or memory does (README.md, Speed). It could instead take a limit and
+  fail beyond it, which every caller would have to handle, or offer an estimate.
+- **Must a seed give the same shuffle in later versions?** The spec doesn't ask for it. Here it
+  must, which also rules out any other way to draw, even for the sequences where a draw is slow.
 
 ## Rules that must always hold
 1. Every fragment up to the chosen length occurs in a shuffle exactly as often as in my original.
