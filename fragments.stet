@@ -10,6 +10,7 @@ pub module
 import big { Nat }
 import random
 import ./inner/around
+import ./inner/budget { Budget }
 import ./inner/labels
 import ./inner/line { Line, separator_places }
 import ./inner/makeup
@@ -36,6 +37,14 @@ pub data OnlyOriginal {}
 OnlyOriginal is Shown {
   fn text(self) -> Text { "the original is the only sequence with these fragments" }
 }
+
+// How much work a count may take, in steps. README.md says what that means in time and memory.
+pub type CountLimit = budget.Limit
+
+pub const default_count_limit = budget.default_limit
+
+// The count would take too much work. Its `limit` is the one that the call had.
+pub type CountOutOfReach = budget.OutOfReach
 
 // Draws one shuffle. For several, or for the count, make a Shuffler, which has the details.
 pub fn shuffle<T: Key + Copy + Owned>(
@@ -158,14 +167,17 @@ pub fn Shuffler.has_only_original(self) -> Bool {
 }
 
 // Counts the different sequences that qualify, including the original. This can take far longer
-// than a draw: README.md has some times.
-pub fn Shuffler.count(self) -> Nat {
-  claim if @has_only_original() { result.value() == 1 }
+// than a draw, so it fails if it would take more than `limit`. With `none`, it runs until it ends
+// or memory does.
+pub fn Shuffler.count(self, limit: CountLimit? = default_count_limit) -> Nat fails CountOutOfReach
+    uses nothing {
+  claim if @has_only_original() { succeeds and result.value() == 1 }
 
+  var allowed = Budget.new(limit)
   match @shape {
     :only_original => Nat.from_u64(1)
-    :line(line, _) => line.count()
-    :ring(ring) => ring.count()
+    :line(line, _) => line.count(edit allowed)
+    :ring(ring) => ring.count(edit allowed)
   }
 }
 

@@ -5,6 +5,7 @@
 // dense core that's left.
 
 import big { Nat }
+import ./budget { Budget }
 import ./modular { Modulus }
 import ./products
 
@@ -14,11 +15,20 @@ pub data Link { column: u32, weight: u32 }
 
 // The rows have to be those of a graph's Laplacian, less a root that every node can reach. Then no
 // pivot is zero in any order, and the product of the diagonal is a bound on the answer.
-pub fn of(rows: [Row]) -> Nat {
-  plan = Plan.of(rows)
+pub fn of(rows: [Row], edit budget: Budget) -> Nat {
   bound = products.product(rows.map(row => Nat.from_u64(row.diagonal)))
+  plan = if rows.size <= most_free_rows {
+    Plan.of(rows, _ => {})
+  } else {
+    Plan.paid_for(rows, modular.primes_for(bound), edit budget)
+  }
+
   modular.reconstruct(bound, prime => plan.run(rows, prime))
 }
+
+// A matrix this small takes about a microsecond for each symbol of the sequence, at worst. It's
+// free, so that a sequence of few different fragments is counted however long it is.
+const most_free_rows = 100
 
 type Plan {
   pivots: List<Pivot>,
@@ -36,7 +46,26 @@ type Pattern { columns_in: List<Set<u32>>, rows_in: List<Set<u32>> }
 // A step of sparse elimination takes about as long as this many steps of the dense one.
 const sparse_step_cost = 32
 
-fn Plan.of(rows: [Row]) -> Plan {
+// So does a row's inverse, and finding out that a sparse step is needed. The first is paid for each
+// prime, and the second once.
+const row_cost = 1_400
+const planning_cost = 1_000
+
+// Makes a plan, and pays for running it with each prime. Planning can itself use up a machine, so
+// each part is paid for as soon as it's known.
+fn Plan.paid_for(rows: [Row], primes: i128, edit budget: Budget) -> Plan {
+  links = rows.sum(row => row.links.size)
+  budget.spend(primes * (rows.size * row_cost + links * sparse_step_cost))
+  plan = Plan.of(rows, steps => budget.spend(steps * (primes * sparse_step_cost + planning_cost)))
+
+  // Each entry of the core is a dot product, which takes about two sparse steps to start and end.
+  core = i128(plan.core.size)
+  budget.spend(primes * core * core * (core / 3 + 2 * sparse_step_cost))
+  plan
+}
+
+// `before_pivot` is told how many sparse steps each pivot takes, and may fail to stop the planning.
+fn Plan.of<E>(rows: [Row], before_pivot: fn(Int) fails E) -> Plan fails E {
   var pattern = Pattern.of(rows), is_eliminated = List.filled(rows.size, false)
   var pivots = List<Pivot>(), subtracted = List.filled(rows.size, List<u32>())
   var queue = Heap.of(List.filled_by(rows.size, at => (pattern.cost(at), u32(at))), (a, b) => a < b)
@@ -46,6 +75,7 @@ fn Plan.of(rows: [Row]) -> Plan {
     remaining = rows.size - pivots.size
     if cost > remaining * remaining / sparse_step_cost { break }
 
+    before_pivot(cost)
     (users, columns) = pattern.eliminate(row)
     for user in users { subtracted[user].push(u32(pivots.size)) }
     for other in users + columns { queue.push((pattern.cost(other), other), (a, b) => a < b) }

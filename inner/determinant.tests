@@ -1,6 +1,11 @@
 import big { Integer }
 import random
 
+fn unlimited(rows: [Row]) -> Nat {
+  var budget = Budget.new(none)
+  of(rows, edit budget)
+}
+
 // Bareiss's elimination, on a full matrix of large numbers.
 fn plain_determinant(rows: [Row]) -> Nat {
   var matrix = List.filled(rows.size, List.filled(rows.size, Integer.from_int(0)))
@@ -41,7 +46,7 @@ test "the determinant is the one that plain elimination finds" (seed: u32) {
     Row { diagonal: u32(links.sum(link => link.weight) + rng.between(1, 3)), links }
   })
 
-  expect of(rows) == plain_determinant(rows)
+  expect unlimited(rows) == plain_determinant(rows)
 }
 
 test "a complete graph has as many trees as Cayley's formula says" {
@@ -51,7 +56,7 @@ test "a complete graph has as many trees as Cayley's formula says" {
     Row { diagonal: u32(size + 1), links }
   })
 
-  expect of(rows) == Nat.from_u64(41).pow(39)
+  expect unlimited(rows) == Nat.from_u64(41).pow(39)
 }
 
 test "a prime that divides a pivot is passed over" {
@@ -62,5 +67,6 @@ test "a prime that divides a pivot is passed over" {
     Row { diagonal: 2, links: [Link { column: 0, weight: 1 }] },
   ]
 
-  expect of(sparse) == Nat.from_u64(prime) and of(dense) == Nat.from_u64(2 * u64(prime) - 1)
+  expect unlimited(sparse) == Nat.from_u64(prime)
+    and unlimited(dense) == Nat.from_u64(2 * u64(prime) - 1)
 }

@@ -4,6 +4,7 @@
 // reach across a separator are kept too.
 
 import big { Nat }
+import ./budget { Budget }
 import ./labels
 import ./makeup
 import ./overlaps { Overlaps }
@@ -74,8 +75,8 @@ fn graph_of(stretch: [u32], length: Int) -> Overlaps? {
 
 pub fn Line.has_several(self) -> Bool { not @stretches.is_empty() }
 
-pub fn Line.count(self) -> Nat {
-  products.product(@stretches.map(stretch => stretch.routes.count()))
+pub fn Line.count(self, edit budget: Budget) -> Nat {
+  products.product(@stretches.map(stretch => stretch.routes.count(edit budget)))
 }
 
 pub fn Line.draw<E>(self, below: fn(Int) -> Int fails E) -> List<u32> fails E {

@@ -3,7 +3,8 @@
 
 import big { Nat }
 
-pub const prime_limit = 1 << 28
+const prime_bits = 28
+pub const prime_limit = 1 << prime_bits
 
 pub type Modulus = u64 where 2 <= it < prime_limit
 
@@ -83,6 +84,9 @@ pub fn reconstruct(bound: Nat, remainder_by: fn(Modulus) -> u64?) -> Nat {
 
   value
 }
+
+// Returns about how many primes `reconstruct` uses.
+pub fn primes_for(bound: Nat) -> Int { bound.bit_length() / prime_bits + 1 }
 
 pub fn remainder(number: Nat, modulus: Modulus) -> u64 {
   var rest: u64 = 0

@@ -7,6 +7,7 @@
 
 import big { Nat }
 import ./around { is_same_ring, is_unique_ring }
+import ./budget { Budget }
 import ./labels { Labels }
 import ./lottery
 import ./overlaps { Edge, Overlaps }
@@ -123,13 +124,13 @@ fn totient(number: Int) -> Int {
   count
 }
 
-pub fn Ring.count(self) -> Nat {
+pub fn Ring.count(self, edit budget: Budget) -> Nat {
+  var share = @routes.tree_chance(edit budget)
   var tickets = if @weights.is_empty() { weight(@routes, 1) } else { Nat.zero() }
   for part in @weights { tickets = tickets.add(part) }
 
   // Each ring has a ticket for every time that it passes the end node.
   overlaps = @routes.overlaps
-  var share = @routes.tree_chance()
   share.denominator = share.denominator.mul(Nat.from_u64(u64(overlaps.departures(overlaps.end))))
   share.times(tickets)
 }

@@ -3,6 +3,7 @@
 
 import big { Nat }
 import ./around { is_same_ring, ring_occurrences }
+import ./budget { Budget }
 import ./last_exits { LastExits }
 import ./makeup { ends_in, occurrences }
 import ./overlaps { Edge, Overlaps }
@@ -18,7 +19,9 @@ pub fn Routes.through(take overlaps: Overlaps) -> Routes {
 
 // Counts the routes: all the ways to order each node's exits, times the chance that the last ones
 // form a tree.
-pub fn Routes.count(self) -> Nat { @tree_chance().times(@exit_orders(1)) }
+pub fn Routes.count(self, edit budget: Budget) -> Nat {
+  @tree_chance(edit budget).times(@exit_orders(1))
+}
 
 // Counts the ways to order each node's exits within one of `laps` equal laps.
 pub fn Routes.exit_orders(self, laps: Int) -> Nat {
@@ -30,13 +33,16 @@ pub fn Routes.exit_orders(self, laps: Int) -> Nat {
   orders.value()
 }
 
-pub fn Routes.tree_chance(self) -> Fraction {
+pub fn Routes.tree_chance(self, edit budget: Budget) -> Fraction {
   var choices = Factored.one()
   for node in 0..@overlaps.node_count() {
     if node != @overlaps.end { choices.scale(@overlaps.departures(node)) }
   }
 
-  Fraction { numerator: trees.count(@overlaps, @last_exits), denominator: choices.value() }
+  Fraction {
+    numerator: trees.count(@overlaps, @last_exits, edit budget),
+    denominator: choices.value(),
+  }
 }
 
 // Draws a route, each as likely as any other, and returns the first symbol of each of its edges.

@@ -1,5 +1,6 @@
 import big { Nat }
 import random
+import ./budget { Budget }
 import ./overlaps { Overlaps }
 import ./routes { Routes }
 
@@ -19,8 +20,9 @@ test "a line has a swap exactly when its graph has more than one route" (seed: u
   // Longer fragments repeat less, so the answer changes from yes to no on the way.
   var rng = random.new(seed)
   symbols = List.filled_by(rng.between(12, 80), _ => u32(rng.below(3)))
+  var unlimited = Budget.new(none)
   for length in 1..=10 {
-    count = Routes.through(Overlaps.of_line(symbols, length)).count()
+    count = Routes.through(Overlaps.of_line(symbols, length)).count(edit unlimited)
     expect (swap_in(symbols, length) is none) == (count == Nat.from_u64(1))
   }
 }

@@ -3,12 +3,13 @@
 
 import big { Nat }
 import graph { Graph }
+import ./budget { Budget }
 import ./determinant { Link, Row }
 import ./last_exits { LastExits }
 import ./overlaps { Edge, Overlaps }
 import ./products { Factored }
 
-pub fn count(overlaps: Overlaps, last_exits: LastExits) -> Nat {
+pub fn count(overlaps: Overlaps, last_exits: LastExits, edit budget: Budget) -> Nat {
   // `leads_to` has the next node wherever there's one candidate, and else the node itself.
   var leads_to = List.filled_by(overlaps.node_count(), node => u32(node))
   var forks = Map<u32, List<Edge>>(), forced = Factored.one()
@@ -32,7 +33,7 @@ pub fn count(overlaps: Overlaps, last_exits: LastExits) -> Nat {
     Row { diagonal: u32(candidates.sum(edge => edge.copies)), links }
   })
 
-  products.product(block_determinants(rows)).mul(forced.value())
+  products.product(block_determinants(rows, edit budget)).mul(forced.value())
 }
 
 // Returns the fork or the end that a node leads to, and shortens the way there for later calls.
@@ -47,7 +48,7 @@ fn skip_forced(edit leads_to: [u32], first: u32) -> u32 {
 }
 
 // A determinant is the product of those of the matrix's strongly connected blocks.
-fn block_determinants(rows: [Row]) -> List<Nat> {
+fn block_determinants(rows: [Row], edit budget: Budget) -> List<Nat> {
   blocks = Graph
     .of(rows, (edit links, row) => {
       for link in row.links { links.add(link.column) }
@@ -58,10 +59,12 @@ fn block_determinants(rows: [Row]) -> List<Nat> {
   List.filled_by(blocks.count, block => {
     members = blocks.members(block)
     for place, member in members { places[member] = u32(place) }
-    determinant.of(members.map(member => {
+    block_rows = members.map(member => {
       inside = rows[member].links.filter(link => blocks.labels[link.column] == block)
       links = inside.map(link => Link { ..link, column: places[link.column] })
       Row { diagonal: rows[member].diagonal, links }
-    }))
+    })
+
+    determinant.of(block_rows, edit budget)
   })
 }

@@ -1,0 +1,28 @@
+// What one call of `count` may still use. It's all worked out from sizes, and never measured, so
+// the same count is refused on every machine.
+
+// A number of steps. A step is one multiplication and addition of the dense elimination, and the
+// rest of the work is priced by how long it takes next to that.
+pub type Limit = Int where it >= 0
+
+pub const default_limit = 1_000_000_000_000
+
+// The count would take more than the limit allows.
+pub data OutOfReach { limit: Limit }
+
+OutOfReach is Shown {
+  fn text(self) -> Text {
+    "the count would take too much work for a limit of {@limit} steps; drawing still works, and "
+      + "the limit can be raised"
+  }
+}
+
+pub type Budget { pub readonly limit: Limit?, spent: i128 }
+
+pub fn Budget.new(limit: Limit?) -> Budget { Budget { limit, spent: 0 } }
+
+// Pays for work before it's done.
+pub fn Budget.spend(edit self, steps: i128) fails OutOfReach {
+  @spent += steps
+  if @limit is some(limit) and @spent > limit { fail OutOfReach { limit } }
+}
