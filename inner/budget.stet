@@ -17,12 +17,24 @@ OutOfReach is Shown {
   }
 }
 
-pub type Budget { pub readonly limit: Limit?, spent: i128 }
+// The most bytes of plans that wait at once. A million symbols never make so many.
+const room_for_plans = 500_000_000
 
-pub fn Budget.new(limit: Limit?) -> Budget { Budget { limit, spent: 0 } }
+pub type Budget { pub readonly limit: Limit?, spent: i128, kept_bytes: Int }
+
+pub fn Budget.new(limit: Limit?) -> Budget { Budget { limit, spent: 0, kept_bytes: 0 } }
 
 // Pays for work before it's done.
 pub fn Budget.spend(edit self, steps: i128) fails OutOfReach {
   @spent += steps
   if @limit is some(limit) and @spent > limit { fail OutOfReach { limit } }
+}
+
+// Says whether a plan should wait until the whole count is paid for, so that a refusal comes before
+// the slow part. It needn't if there's no limit, and can't once the room is used up. That changes
+// how soon an answer comes, and never what it is.
+pub fn Budget.keeps(edit self, bytes: Int) -> Bool {
+  if @limit is none or bytes > room_for_plans - @kept_bytes { return false }
+  @kept_bytes += bytes
+  true
 }

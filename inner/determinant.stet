@@ -13,17 +13,48 @@ import ./products
 pub data Row { diagonal: u32, links: List<Link> }
 pub data Link { column: u32, weight: u32 }
 
+// A product of determinants. Each is paid for as it's added, but a large one may not be worked out
+// until `value` is called.
+pub type Product { known: List<Nat>, waiting: List<Planned> }
+
+type Planned { rows: List<Row>, bound: Nat, plan: Plan }
+
+pub fn Product.one() -> Product { Product { known: [], waiting: [] } }
+
 // The rows have to be those of a graph's Laplacian, less a root that every node can reach. Then no
 // pivot is zero in any order, and the product of the diagonal is a bound on the answer.
-pub fn of(rows: [Row], edit budget: Budget) -> Nat {
+pub fn Product.add(edit self, take rows: List<Row>, edit budget: Budget) {
+  is_free = rows.size <= most_free_rows
   bound = products.product(rows.map(row => Nat.from_u64(row.diagonal)))
-  plan = if rows.size <= most_free_rows {
+  plan = if is_free {
     Plan.of(rows, _ => {})
   } else {
     Plan.paid_for(rows, modular.primes_for(bound), edit budget)
   }
 
-  modular.reconstruct(bound, prime => plan.run(rows, prime))
+  planned = Planned { rows, bound, plan }
+  if not is_free and budget.keeps(planned.bytes()) {
+    @waiting.push(planned)
+  } else {
+    @known.push(planned.value())
+  }
+}
+
+pub fn Product.is_waiting(self) -> Bool { not @waiting.is_empty() }
+
+pub fn Product.value(take self) -> Nat {
+  Product { known, waiting } = take self
+  products.product(known + waiting.map(planned => planned.value()))
+}
+
+fn Planned.value(self) -> Nat {
+  modular.reconstruct(@bound, prime => @plan.run(@rows, prime))
+}
+
+// Returns about how much memory this takes. Each row has three lists, which have room to spare.
+fn Planned.bytes(self) -> Int {
+  numbers = @plan.pivots.sum(pivot => pivot.columns.size) + @plan.subtracted.sum(used => used.size)
+  @rows.sum(row => 150 + 12 * row.links.size) + 8 * numbers
 }
 
 // A matrix this small takes about a microsecond for each symbol of the sequence, at worst. It's

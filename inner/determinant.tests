@@ -1,9 +1,11 @@
 import big { Integer }
 import random
+import ./budget { Limit, OutOfReach }
 
 fn unlimited(rows: [Row]) -> Nat {
-  var budget = Budget.new(none)
-  of(rows, edit budget)
+  var budget = Budget.new(none), product = Product.one()
+  product.add(rows, edit budget)
+  product.value()
 }
 
 // Bareiss's elimination, on a full matrix of large numbers.
@@ -49,14 +51,32 @@ test "the determinant is the one that plain elimination finds" (seed: u32) {
   expect unlimited(rows) == plain_determinant(rows)
 }
 
-test "a complete graph has as many trees as Cayley's formula says" {
-  size = 40
-  rows = List.filled_by(size, _ => {
+fn complete(size: Size) -> List<Row> {
+  List.filled_by(size, _ => {
     links = List.filled_by(size, column => Link { column: u32(column), weight: 1 })
     Row { diagonal: u32(size + 1), links }
   })
+}
 
-  expect unlimited(rows) == Nat.from_u64(41).pow(39)
+test "a complete graph has as many trees as Cayley's formula says" {
+  expect unlimited(complete(40)) == Nat.from_u64(41).pow(39)
+}
+
+test "a matrix of over 100 rows is paid for, and any other is free" {
+  var nothing = Budget.new(0), product = Product.one()
+  product.add(complete(100), edit nothing)
+  expect not product.is_waiting()
+  expect product.add(complete(101), edit nothing) fails OutOfReach { limit: 0 }
+}
+
+test "a large matrix waits if there's a limit and room, and the product is the same either way" {
+  limit: Limit? = each(none, Int.max_value())
+  is_full = each(false, true)
+  var budget = Budget.new(limit), product = Product.one()
+  while is_full and budget.keeps(10_000) {}
+  for size in [101, 3, 120] { product.add(complete(size), edit budget) }
+  expect product.is_waiting() == (limit is not none and not is_full)
+  expect product.value() == Nat.from_u64(102).pow(100).mul(Nat.from_u64(121).pow(119).shl(4))
 }
 
 test "a prime that divides a pivot is passed over" {

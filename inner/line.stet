@@ -12,6 +12,7 @@ import ./products
 import ./routes { Routes, spells_all }
 import ./rules { is_line_shuffle, is_settled }
 import ./swaps
+import ./trees { Trees }
 
 // Only the stretches that have more than one shuffle are listed.
 pub type Line {
@@ -76,7 +77,19 @@ fn graph_of(stretch: [u32], length: Int) -> Overlaps? {
 pub fn Line.has_several(self) -> Bool { not @stretches.is_empty() }
 
 pub fn Line.count(self, edit budget: Budget) -> Nat {
-  products.product(@stretches.map(stretch => stretch.routes.count(edit budget)))
+  // Every stretch is paid for before the slow ones are counted, so that a refusal comes early.
+  var counts = List<Nat>(), waiting = List<(Size, Trees)>()
+  for at, stretch in @stretches {
+    trees = stretch.routes.trees(edit budget)
+    if trees.is_waiting() {
+      waiting.push((at, trees))
+    } else {
+      counts.push(stretch.routes.count(trees))
+    }
+  }
+
+  for (at, trees) in take waiting { counts.push(@stretches[at].routes.count(trees)) }
+  products.product(counts)
 }
 
 pub fn Line.draw<E>(self, below: fn(Int) -> Int fails E) -> List<u32> fails E {

@@ -125,7 +125,7 @@ fn totient(number: Int) -> Int {
 }
 
 pub fn Ring.count(self, edit budget: Budget) -> Nat {
-  var share = @routes.tree_chance(edit budget)
+  var share = @routes.tree_chance(@routes.trees(edit budget))
   var tickets = if @weights.is_empty() { weight(@routes, 1) } else { Nat.zero() }
   for part in @weights { tickets = tickets.add(part) }
 

@@ -8,7 +8,7 @@ import ./last_exits { LastExits }
 import ./makeup { ends_in, occurrences }
 import ./overlaps { Edge, Overlaps }
 import ./products { Factored, Fraction }
-import ./trees
+import ./trees { Trees }
 
 pub type Routes { pub readonly overlaps: Overlaps, last_exits: LastExits }
 
@@ -17,11 +17,14 @@ pub fn Routes.through(take overlaps: Overlaps) -> Routes {
   Routes { overlaps, last_exits }
 }
 
+// Pays for counting the trees of last exits, which is the only part of a count that can be refused.
+pub fn Routes.trees(self, edit budget: Budget) -> Trees {
+  Trees.of(@overlaps, @last_exits, edit budget)
+}
+
 // Counts the routes: all the ways to order each node's exits, times the chance that the last ones
 // form a tree.
-pub fn Routes.count(self, edit budget: Budget) -> Nat {
-  @tree_chance(edit budget).times(@exit_orders(1))
-}
+pub fn Routes.count(self, take trees: Trees) -> Nat { @tree_chance(trees).times(@exit_orders(1)) }
 
 // Counts the ways to order each node's exits within one of `laps` equal laps.
 pub fn Routes.exit_orders(self, laps: Int) -> Nat {
@@ -33,16 +36,13 @@ pub fn Routes.exit_orders(self, laps: Int) -> Nat {
   orders.value()
 }
 
-pub fn Routes.tree_chance(self, edit budget: Budget) -> Fraction {
+pub fn Routes.tree_chance(self, take trees: Trees) -> Fraction {
   var choices = Factored.one()
   for node in 0..@overlaps.node_count() {
     if node != @overlaps.end { choices.scale(@overlaps.departures(node)) }
   }
 
-  Fraction {
-    numerator: trees.count(@overlaps, @last_exits, edit budget),
-    denominator: choices.value(),
-  }
+  Fraction { numerator: trees.count(), denominator: choices.value() }
 }
 
 // Draws a route, each as likely as any other, and returns the first symbol of each of its edges.

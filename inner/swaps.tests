@@ -22,7 +22,8 @@ test "a line has a swap exactly when its graph has more than one route" (seed: u
   symbols = List.filled_by(rng.between(12, 80), _ => u32(rng.below(3)))
   var unlimited = Budget.new(none)
   for length in 1..=10 {
-    count = Routes.through(Overlaps.of_line(symbols, length)).count(edit unlimited)
+    routes = Routes.through(Overlaps.of_line(symbols, length))
+    count = routes.count(routes.trees(edit unlimited))
     expect (swap_in(symbols, length) is none) == (count == Nat.from_u64(1))
   }
 }

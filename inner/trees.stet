@@ -4,12 +4,23 @@
 import big { Nat }
 import graph { Graph }
 import ./budget { Budget }
-import ./determinant { Link, Row }
+import ./determinant { Link, Product, Row }
 import ./last_exits { LastExits }
 import ./overlaps { Edge, Overlaps }
 import ./products { Factored }
 
-pub fn count(overlaps: Overlaps, last_exits: LastExits, edit budget: Budget) -> Nat {
+// A count that has been paid for, and so can't be refused.
+pub type Trees { determinants: Product, forced: Factored }
+
+// Returns true if some of the work has been put off.
+pub fn Trees.is_waiting(self) -> Bool { @determinants.is_waiting() }
+
+pub fn Trees.count(take self) -> Nat {
+  Trees { determinants, forced } = take self
+  determinants.value().mul(forced.value())
+}
+
+pub fn Trees.of(overlaps: Overlaps, last_exits: LastExits, edit budget: Budget) -> Trees {
   // `leads_to` has the next node wherever there's one candidate, and else the node itself.
   var leads_to = List.filled_by(overlaps.node_count(), node => u32(node))
   var forks = Map<u32, List<Edge>>(), forced = Factored.one()
@@ -33,7 +44,7 @@ pub fn count(overlaps: Overlaps, last_exits: LastExits, edit budget: Budget) -> 
     Row { diagonal: u32(candidates.sum(edge => edge.copies)), links }
   })
 
-  products.product(block_determinants(rows, edit budget)).mul(forced.value())
+  Trees { determinants: block_determinants(rows, edit budget), forced }
 }
 
 // Returns the fork or the end that a node leads to, and shortens the way there for later calls.
@@ -48,15 +59,15 @@ fn skip_forced(edit leads_to: [u32], first: u32) -> u32 {
 }
 
 // A determinant is the product of those of the matrix's strongly connected blocks.
-fn block_determinants(rows: [Row], edit budget: Budget) -> List<Nat> {
+fn block_determinants(rows: [Row], edit budget: Budget) -> Product {
   blocks = Graph
     .of(rows, (edit links, row) => {
       for link in row.links { links.add(link.column) }
     })
     .strongly_connected_components()
 
-  var places = List.filled(rows.size, u32(0))
-  List.filled_by(blocks.count, block => {
+  var places = List.filled(rows.size, u32(0)), product = Product.one()
+  for block in 0..blocks.count {
     members = blocks.members(block)
     for place, member in members { places[member] = u32(place) }
     block_rows = members.map(member => {
@@ -65,6 +76,8 @@ fn block_determinants(rows: [Row], edit budget: Budget) -> List<Nat> {
       Row { diagonal: rows[member].diagonal, links }
     })
 
-    determinant.of(block_rows, edit budget)
-  })
+    product.add(block_rows, edit budget)
+  }
+
+  product
 }

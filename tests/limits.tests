@@ -51,6 +51,19 @@ test "the limit is on the whole call" {
   expect least_limit(shuffler) == total
 }
 
+test "slow and quick parts multiply in any order, as stretches or in one" {
+  var expected = Nat.from_u64(1), separated = List<Int>(), renamed = List<Int>()
+  for at, size in [1_000, 400, 3, 1_500, 1_200, 300, 1_000] {
+    part = dna(u64(at), size)
+    expected = expected.mul(Shuffler<Int>.new(part, 6).count(limit: none))
+    separated += part + [separator]
+    renamed += part.map(symbol => 4 * at + symbol)
+  }
+
+  expect Shuffler<Int>.new(separated, 6, [separator]).count() == expected
+  expect Shuffler<Int>.new(renamed, 6).count() == expected
+}
+
 test "a refusal doesn't depend on how the symbols sort or hash, or on earlier calls" {
   shuffler = Shuffler<Int>.new(dna(1), 6)
   least = least_limit(shuffler)
