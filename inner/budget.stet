@@ -7,6 +7,10 @@ pub type Limit = Int where it >= 0
 
 pub const default_limit = 1_000_000_000_000
 
+// The memory that the default limit allows, or any lower one. A higher one allows more, in
+// proportion.
+const default_bytes = 2_000_000_000
+
 // The count would take more than the limit allows.
 pub data OutOfReach { limit: Limit }
 
@@ -20,14 +24,23 @@ OutOfReach is Shown {
 // The most bytes of plans that wait at once. A million symbols never make so many.
 const room_for_plans = 500_000_000
 
-pub type Budget { pub readonly limit: Limit?, spent: i128, kept_bytes: Int }
+pub type Budget { pub readonly limit: Limit?, spent: i128, most_bytes: i128, kept_bytes: Int }
 
-pub fn Budget.new(limit: Limit?) -> Budget { Budget { limit, spent: 0, kept_bytes: 0 } }
+// Tests pass fewer `bytes`, to reach the end of the memory without using gigabytes.
+pub fn Budget.new(limit: Limit?, bytes: Size = default_bytes) -> Budget {
+  steps = if limit is some(given) and given > default_limit { given } else { default_limit }
+  Budget { limit, spent: 0, most_bytes: i128(bytes) * steps / default_limit, kept_bytes: 0 }
+}
 
 // Pays for work before it's done.
 pub fn Budget.spend(edit self, steps: i128) fails OutOfReach {
   @spent += steps
   if @limit is some(limit) and @spent > limit { fail OutOfReach { limit } }
+}
+
+// Checks the size of something that's growing. Memory is used again, so these don't add up.
+pub fn Budget.hold(self, bytes: i128) fails OutOfReach {
+  if @limit is some(limit) and bytes > @most_bytes { fail OutOfReach { limit } }
 }
 
 // Says whether a plan should wait until the whole count is paid for, so that a refusal comes before

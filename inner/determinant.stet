@@ -27,7 +27,7 @@ pub fn Product.add(edit self, take rows: List<Row>, edit budget: Budget) {
   is_free = rows.size <= most_free_rows
   bound = products.product(rows.map(row => Nat.from_u64(row.diagonal)))
   plan = if is_free {
-    Plan.of(rows, _ => {})
+    Plan.of(rows, (_, _) => {})
   } else {
     Plan.paid_for(rows, modular.primes_for(bound), edit budget)
   }
@@ -71,8 +71,9 @@ type Plan {
 // A row that's eliminated while it's sparse, and the other columns where it may not be 0 by then.
 type Pivot { row: u32, columns: List<u32> }
 
-// The entries that may not be 0, apart from the diagonal, by row and by column.
-type Pattern { columns_in: List<Set<u32>>, rows_in: List<Set<u32>> }
+// The entries that may not be 0, apart from the diagonal, by row and by column. `added` counts all
+// that there have been, since those that are eliminated move to the plan.
+type Pattern { columns_in: List<Set<u32>>, rows_in: List<Set<u32>>, added: Int }
 
 // A step of sparse elimination takes about as long as this many steps of the dense one.
 const sparse_step_cost = 32
@@ -82,12 +83,19 @@ const sparse_step_cost = 32
 const row_cost = 1_400
 const planning_cost = 1_000
 
+// An entry of a Pattern takes about a quarter of this. One that fills in to millions of entries is
+// minutes from its answer anyway, and this gives it up in seconds, and in well under 1 GB.
+const entry_bytes = 400
+
 // Makes a plan, and pays for running it with each prime. Planning can itself use up a machine, so
 // each part is paid for as soon as it's known.
 fn Plan.paid_for(rows: [Row], primes: i128, edit budget: Budget) -> Plan {
   links = rows.sum(row => row.links.size)
   budget.spend(primes * (rows.size * row_cost + links * sparse_step_cost))
-  plan = Plan.of(rows, steps => budget.spend(steps * (primes * sparse_step_cost + planning_cost)))
+  plan = Plan.of(rows, (steps, entries) => {
+    budget.spend(steps * (primes * sparse_step_cost + planning_cost))
+    budget.hold(i128(entries) * entry_bytes)
+  })
 
   // Each entry of the core is a dot product, which takes about two sparse steps to start and end.
   core = i128(plan.core.size)
@@ -95,8 +103,9 @@ fn Plan.paid_for(rows: [Row], primes: i128, edit budget: Budget) -> Plan {
   plan
 }
 
-// `before_pivot` is told how many sparse steps each pivot takes, and may fail to stop the planning.
-fn Plan.of<E>(rows: [Row], before_pivot: fn(Int) fails E) -> Plan fails E {
+// `before_pivot` is told how many sparse steps each pivot takes, and the most entries that there
+// can have been after it. It may fail, to stop the planning.
+fn Plan.of<E>(rows: [Row], before_pivot: fn(Int, Int) fails E) -> Plan fails E {
   var pattern = Pattern.of(rows), is_eliminated = List.filled(rows.size, false)
   var pivots = List<Pivot>(), subtracted = List.filled(rows.size, List<u32>())
   var queue = Heap.of(List.filled_by(rows.size, at => (pattern.cost(at), u32(at))), (a, b) => a < b)
@@ -106,7 +115,7 @@ fn Plan.of<E>(rows: [Row], before_pivot: fn(Int) fails E) -> Plan fails E {
     remaining = rows.size - pivots.size
     if cost > remaining * remaining / sparse_step_cost { break }
 
-    before_pivot(cost)
+    before_pivot(cost, pattern.added + cost)
     (users, columns) = pattern.eliminate(row)
     for user in users { subtracted[user].push(u32(pivots.size)) }
     for other in users + columns { queue.push((pattern.cost(other), other), (a, b) => a < b) }
@@ -120,7 +129,7 @@ fn Plan.of<E>(rows: [Row], before_pivot: fn(Int) fails E) -> Plan fails E {
 
 fn Pattern.of(rows: [Row]) -> Pattern {
   empty = List.filled(rows.size, Set<u32>())
-  var pattern = Pattern { columns_in: empty, rows_in: empty }
+  var pattern = Pattern { columns_in: empty, rows_in: empty, added: 0 }
   for at, row in rows {
     for link in row.links { pattern.add(u32(at), link.column) }
   }
@@ -129,7 +138,10 @@ fn Pattern.of(rows: [Row]) -> Pattern {
 }
 
 fn Pattern.add(edit self, row: u32, column: u32) {
-  if row != column and @columns_in[row].add(column) { @rows_in[column].add(row) }
+  if row != column and @columns_in[row].add(column) {
+    @rows_in[column].add(row)
+    @added += 1
+  }
 }
 
 // Returns how many entries would change if this row were eliminated next.

@@ -1,6 +1,6 @@
 import big { Integer }
 import random
-import ./budget { Limit, OutOfReach }
+import ./budget { Limit, OutOfReach, default_limit }
 
 fn unlimited(rows: [Row]) -> Nat {
   var budget = Budget.new(none), product = Product.one()
@@ -67,6 +67,25 @@ test "a matrix of over 100 rows is paid for, and any other is free" {
   product.add(complete(100), edit nothing)
   expect not product.is_waiting()
   expect product.add(complete(101), edit nothing) fails OutOfReach { limit: 0 }
+}
+
+// Each row is linked to the next, and to the one that `other` gives.
+fn linked(size: Size, other: fn(Int) -> Int) -> List<Row> {
+  List.filled_by(size, at => {
+    links = [(at + 1) % size, other(at)].map(column => Link { column: u32(column), weight: 1 })
+    Row { diagonal: 3, links }
+  })
+}
+
+test "a plan that fills in is refused for its memory, and one as large that stays sparse isn't" {
+  var rng = random.new(1), product = Product.one()
+  var budget = Budget.new(default_limit, bytes: 5_000 * entry_bytes)
+  for _ in 0..10 {
+    product.add(linked(1_000, at => (at + 999) % 1_000), edit budget)
+  }
+
+  tangled = linked(1_000, _ => rng.below(1_000))
+  expect product.add(tangled, edit budget) fails OutOfReach { limit: default_limit }
 }
 
 test "a large matrix waits if there's a limit and room, and the product is the same either way" {

@@ -9,6 +9,10 @@ import ./last_exits { LastExits }
 import ./overlaps { Edge, Overlaps }
 import ./products { Factored }
 
+// About how much memory the lists below take together, for each fork and each of its candidates.
+const fork_bytes = 130
+const candidate_bytes = 30
+
 // A count that has been paid for, and so can't be refused.
 pub type Trees { determinants: Product, forced: Factored }
 
@@ -23,13 +27,15 @@ pub fn Trees.count(take self) -> Nat {
 pub fn Trees.of(overlaps: Overlaps, last_exits: LastExits, edit budget: Budget) -> Trees {
   // `leads_to` has the next node wherever there's one candidate, and else the node itself.
   var leads_to = List.filled_by(overlaps.node_count(), node => u32(node))
-  var forks = Map<u32, List<Edge>>(), forced = Factored.one()
+  var forks = Map<u32, List<Edge>>(), forced = Factored.one(), bytes = 0
   for node in 0..overlaps.node_count() {
     candidates = last_exits.candidates(overlaps, node)
     if candidates.size == 1 {
       leads_to[node] = candidates[0].target
       forced.scale(candidates[0].copies)
     } else if candidates.size > 1 {
+      bytes += fork_bytes + candidates.size * candidate_bytes
+      budget.hold(bytes)
       forks[u32(node)] = candidates
     }
   }
