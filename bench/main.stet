@@ -1,7 +1,8 @@
 // Times the package on large sequences. The arguments are a kind of sequence, its size, the
-// fragment length, and then any of `circular` and `count`.
+// fragment length, and then any of `circular`, `count` and `no_limit`, which lifts the count's
+// limit.
 
-import fragments { Shuffler }
+import fragments { CountLimit, CountOutOfReach, Shuffler }
 import random
 
 type Kind = dna | doubled_dna | words | sessions | there_and_back
@@ -9,7 +10,7 @@ type Kind = dna | doubled_dna | words | sessions | there_and_back
 type Usage {}
 
 Usage is Shown {
-  fn text(self) -> Text { "usage: KIND SIZE LENGTH [circular] [count]" }
+  fn text(self) -> Text { "usage: KIND SIZE LENGTH [circular] [count [no_limit]]" }
 }
 
 const separator = -1
@@ -25,6 +26,14 @@ fn sequence(kind: Kind, size: Size, edit rng: random.Rng) -> List<Int> {
     // The worst case for a draw: once around a loop of distinct symbols, and then back again.
     :there_and_back => List.filled_by(size, at => min(at, size - at) % (size / 2))
   }
+}
+
+fn count_verdict(shuffler: Shuffler<Int>, limit: CountLimit?) -> Text {
+  count = shuffler.count(limit) catch CountOutOfReach(_) {
+    return "refused the count as out of reach"
+  }
+
+  "counted {count.bit_length()} bits"
 }
 
 fn main() {
@@ -45,7 +54,8 @@ fn main() {
     "prepared in {(prepared - start).ms()} ms, drew {shuffled.size} in {(drawn - prepared).ms()} ms"
   )
   if args.has("count") {
-    bits = shuffler.count().bit_length()
-    Console.print("counted {bits} bits in {(Clock.monotonic() - drawn).ms()} ms")
+    limit: CountLimit? = if args.has("no_limit") { none } else { fragments.default_count_limit }
+    verdict = count_verdict(shuffler, limit)
+    Console.print("{verdict} in {(Clock.monotonic() - drawn).ms()} ms")
   }
 }

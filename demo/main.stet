@@ -1,7 +1,7 @@
 // Is "search, item, cart" a real habit in this shop's log, or is it only common because its two
 // pairs are? Compare the log with shuffles that have the same pairs.
 
-import fragments { Shuffler }
+import fragments { CountOutOfReach, Shuffler }
 import random
 
 // A full stop ends each visit.
@@ -22,10 +22,16 @@ fn occurrences(events: [Text], motif: [Text]) -> Int {
 
 fn events_in(text: Str) -> List<Text> { text.words().map(word => "{word}") }
 
+// A long log may have too many different pairs to count, and can be tested all the same.
+fn how_many(shuffler: Shuffler<Text>) -> Text {
+  count = shuffler.count() catch CountOutOfReach(_) { return "An uncounted number of" }
+  "{count}"
+}
+
 fn main() {
   events = events_in(log)
   shuffler = Shuffler<Text>.new(events, 2, separators: ["."])
-  Console.print("{shuffler.count()} logs have the same pairs in each visit.")
+  Console.print("{how_many(shuffler)} logs have the same pairs in each visit.")
 
   var rng = random.new(2027)
   for name in ["search item cart", "home search item", "cart home deals"] {

@@ -1,3 +1,4 @@
+import random
 import system { FakeLog, FakeStdout }
 
 test "only the planted habit stands out" {
@@ -10,4 +11,10 @@ test "only the planted habit stands out" {
     "home search item: 8 times, p = 1.000, its pairs explain it",
     "cart home deals: 5 times, p = 0.075, its pairs explain it",
   ]
+}
+
+test "a log that can't be counted doesn't stop the demo" {
+  var rng = random.new(1)
+  events = List.filled_by(300_000, _ => "{rng.below(4)}")
+  expect how_many(Shuffler<Text>.new(events, 10)) == "An uncounted number of"
 }
