@@ -5,7 +5,7 @@
 import fragments { CountLimit, CountOutOfReach, Shuffler }
 import random
 
-type Kind = dna | doubled_dna | words | sessions | there_and_back
+pub type Kind = dna | doubled_dna | words | sessions | there_and_back
 
 type Usage {}
 
@@ -13,9 +13,9 @@ Usage is Shown {
   fn text(self) -> Text { "usage: KIND SIZE LENGTH [circular] [count [no_limit]]" }
 }
 
-const separator = -1
+pub const separator = -1
 
-fn sequence(kind: Kind, size: Size, edit rng: random.Rng) -> List<Int> {
+pub fn sequence(kind: Kind, size: Size, edit rng: random.Rng) -> List<Int> {
   match kind {
     :dna => List.filled_by(size, _ => rng.below(4))
     :doubled_dna => List.filled_by(size / 2, _ => rng.below(4)).repeat(2)
