@@ -172,6 +172,7 @@ pub fn Shuffler.has_only_original(self) -> Bool {
 pub fn Shuffler.count(self, limit: CountLimit? = default_count_limit) -> Nat fails CountOutOfReach
     uses nothing {
   claim if @has_only_original() { succeeds and result.value() == 1 }
+  claim if limit is none { succeeds }
 
   var allowed = Budget.new(limit)
   match @shape {

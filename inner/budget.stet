@@ -34,6 +34,9 @@ pub fn Budget.new(limit: Limit?, bytes: Size = default_bytes) -> Budget {
 
 // Pays for work before it's done.
 pub fn Budget.spend(edit self, steps: i128) fails OutOfReach {
+  claim @spent == old @spent + steps
+  claim fails == (@limit is some(limit) and @spent > limit)
+
   @spent += steps
   if @limit is some(limit) and @spent > limit { fail OutOfReach { limit } }
 }
