@@ -14,12 +14,12 @@ Mismatch is Shown {
   fn text(self) -> Text { "{@what}" }
 }
 
-fn prepared(kind: Kind, size: Size, length: Int, circular: Bool = false) -> Shuffler<Int> {
+pub fn prepared(kind: Kind, size: Size, length: Int, circular: Bool = false) -> Shuffler<Int> {
   var rng = random.new(1)
   Shuffler<Int>.new(bench.sequence(kind, size, edit rng), length, [separator], circular)
 }
 
-fn check_count(name: Str, count: Nat, bits: Int, remainder: u64) {
+pub fn check_count(name: Str, count: Nat, bits: Int, remainder: u64) {
   division = count.div_rem(Nat.from_u64(modulus)) else panic("the modulus isn't 0")
   if count.bit_length() != bits or division.remainder != Nat.from_u64(remainder) {
     fail Mismatch { what: "{name}: the count has changed, and has {count.bit_length()} bits" }
@@ -67,7 +67,6 @@ fn check_refusals() {
 fn check_counts() {
   check_count("dna at 6", prepared(:dna, 1_000_000, 6).count(), 1_982_580, 38618972)
   check_count("30,000 words", prepared(:words, 30_000, 2).count(), 126_958, 607714053)
-  check_count("100,000 words", prepared(:words, 100_000, 2).count(), 479_690, 179706472)
   check_count("dna at 3", prepared(:dna, 10_000_000, 3).count(), 19_999_505, 888528142)
   check_count("sessions", prepared(:sessions, 3_000_000, 2).count(), 3_701_988, 596095033)
   check_count("there and back", prepared(:there_and_back, 20_001, 2).count(), 15, 20000)

@@ -1,0 +1,9 @@
+// Checks that the default limit still gives the counts that take up to about a minute. Build it
+// with `stet build slow/long_counts.stet -o tmp/long_counts`, and run that.
+
+import /test/count_limit { check_count, prepared }
+
+fn main() {
+  check_count("100,000 words", prepared(:words, 100_000, 2).count(), 479_690, 179706472)
+  check_count("dna at 7", prepared(:dna, 100_000, 7).count(), 163_288, 259062414)
+}
