@@ -1,7 +1,9 @@
 # Notes
 
 ## Open questions about the spec
-None.
+- **Is 10 s for each million symbols early enough for a refusal?** The ticket gives a time only for
+  a million. Some ten million or more, in thousands of middling stretches, may be refused only after
+  minutes of counting. Sooner would take more memory, or slow down the counts that are given.
 
 ## Rules that must always hold
 1. Every fragment up to the chosen length occurs in a shuffle exactly as often as in my original.
@@ -27,9 +29,10 @@ None.
   position.
 - The way of drawing can't change, even where it's slow, since a published seed has to repeat.
 - The default limit gives any count that takes up to about a minute, and refuses any that would take
-  over about ten minutes or 2 GB. For a million symbols, it refuses within about ten seconds and 1 GB.
+  over about ten minutes or 2 GB. For a million symbols, it refuses within about 10 s and 1 GB.
 - The limit is on the whole call, and only on the work that grows with the number of different
-  fragments. A very long sequence of few different fragments is counted.
+  fragments. A very long sequence of few different fragments is counted, under any limit.
+- A count that would be quick, but would take over about 2 GB, is refused.
 - A count that's given under one limit is given under every higher one, and with no limit.
 - When the original is the only possibility, the count is 1 under any limit.
 - A refusal gives no estimate, and changes nothing. Only `count()` is ever refused for its work.
