@@ -1,9 +1,7 @@
 # Notes
 
 ## Open questions about the spec
-- **Is 10 s for each million symbols early enough for a refusal?** The ticket gives a time only for
-  a million. Some ten million or more, in thousands of middling stretches, may be refused only after
-  minutes of counting. Sooner would take more memory, or slow down the counts that are given.
+None.
 
 ## Rules that must always hold
 1. Every fragment up to the chosen length occurs in a shuffle exactly as often as in my original.
@@ -14,8 +12,12 @@
 5. My separators stay where they are, and no symbol crosses one.
 6. The same sequence, settings and random numbers give me the same shuffle, in later versions too.
 7. Unless I raise the limit, asking for the count never uses up my machine: I get the count, or I'm
-   told early that it's out of reach.
+   told that it's out of reach. That comes early, except on very long input.
 8. The same sequence, settings and limit always get the same answer, a count or a refusal.
+9. If my sequence is just a random one of its own shuffles, the chance that any motif gets an
+   adjusted p of 0.05 or less is at most 0.05, and likewise at every level.
+10. Every figure in a motif test's report is what I'd get by hand from the same draws.
+11. The same sequence, settings, request and random numbers give the same report, in the same order.
 
 ## Other rules
 - The original is one of the shuffles. It's counted, and when there are others it's drawn as often
@@ -35,4 +37,17 @@
 - A count that would be quick, but would take over about 2 GB, is refused.
 - A count that's given under one limit is given under every higher one, and with no limit.
 - When the original is the only possibility, the count is 1 under any limit.
-- A refusal gives no estimate, and changes nothing. Only `count()` is ever refused for its work.
+- A count's refusal gives no estimate, and changes nothing. The count's limit never stops a draw or
+  a motif test.
+- A motif test's rounds are exactly the shuffles that so many draws in a row would give. It uses no
+  other random numbers, and makes those draws even if no motif can occur.
+- A test checks its request first, then whether there's only the original, and then its memory. Of
+  several faults in a request, it reports the rounds, and then the first motif that has one.
+- A motif that holds a declared separator is invalid, even if the sequence lacks that separator.
+- A survey that finds no motif, such as one longer than every stretch, has no rows, and doesn't fail.
+- A survey reads each ring from where the original or the draw starts, and an occurrence is where
+  its first symbol is.
+- Naming a motif twice, or one that never varies, changes no other row.
+- A test that would need over about 2 GB fails before using that, and the machine plays no part in
+  deciding it. It may have used some of the caller's random numbers by then.
+- A thousand named motifs take little longer than one.
