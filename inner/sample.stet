@@ -9,11 +9,13 @@ import ./scores { Score, Summary }
 pub data Hit { motif: u32, count: u32 }
 
 // The hits of member n are those in `offsets[n]..offsets[n + 1]`.
-pub type Sample { hits: List<Hit> = [], offsets: List<u32> = [0] }
+pub type Sample { hits: List<Hit>, offsets: List<u32> }
 
 // `ranking` lists the motifs from the highest score down, and ties by their numbers. `reached` says
 // for each motif how many members have some motif that scores at least as high.
 pub data Figures { summaries: List<Summary>, ranking: List<u32>, reached: List<u32> }
+
+pub fn Sample.new() -> Sample { Sample { hits: [], offsets: [0] } }
 
 // Adds a member, which has at most one hit for each motif.
 pub fn Sample.add(edit self, hits: [Hit]) {

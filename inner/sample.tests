@@ -2,7 +2,7 @@ type Count = u32 where it <= 4
 type Members = List<[Count; 4]> where 1 <= it.size <= 30
 
 fn figures_of(members: [[Count; 4]]) -> Figures {
-  var sample = Sample {}
+  var sample = Sample.new()
   for counts in members {
     hits = List.filled_by(4, motif => Hit { motif: u32(motif), count: counts[motif] })
     sample.add(hits.filter(hit => hit.count > 0).reversed())
