@@ -14,19 +14,39 @@ import ./inner/budget { Budget }
 import ./inner/labels
 import ./inner/line { Line, separator_places }
 import ./inner/makeup
+import ./inner/matcher { Matcher }
+import ./inner/report
 import ./inner/ring { Ring }
 import ./inner/rules
+import ./inner/sample { Sample }
+import ./inner/tally { Tally }
+
+part motif_test
 
 // The most symbols that a sequence can have, which is the most edges that a graph can.
 pub const max_symbols = 1 << 30
 
-pub type InvalidInput = length_below_one(Int) | too_many_symbols(Int)
+// The first two come from preparing a sequence, and the rest from a motif test. `at` is a motif's
+// position in the caller's list.
+pub type InvalidInput =
+  | length_below_one(Int)
+  | too_many_symbols(Int)
+  | no_rounds(Int)
+  | no_motifs
+  | separator_in_motif(at: Int)
+  | motif_too_short(at: Int, size: Int, length: Int)
 
 InvalidInput is Shown {
   fn text(self) -> Text {
     match self {
       :length_below_one(length) => "the fragment length is {length}, but has to be at least 1"
       :too_many_symbols(size) => "the sequence has {size} symbols, and the most is {max_symbols}"
+      :no_rounds(rounds) => "the number of rounds is {rounds}, but has to be at least 1"
+      :no_motifs => "there are no motifs to test"
+      :separator_in_motif(at) => "the motif at index {at} holds a separator"
+      :motif_too_short(at, size, length) =>
+        "the motif at index {at} has size {size}, but has to be longer than the fragment length, "
+          + "{length}"
     }
   }
 }
@@ -98,6 +118,9 @@ pub fn shuffle_text(
 // position in the alphabet.
 pub type Shuffler<T: Key + Copy + Owned> {
   alphabet: List<T>,
+  separators: Set<T>,
+  length: Int,
+  circular: Bool,
   shape: Shape,
   pub readonly request: ProofOnly<Request<T>>,
   labeled: ProofOnly<Request<u32>>,
@@ -134,7 +157,15 @@ pub fn Shuffler.new(
   spec request = request_for(symbols, length, separators, circular)
   spec in_labels = Request { symbols: labeled.at, length, fixed: request.fixed, circular }
   shape = shape_of(labeled.at, length, is_separator, circular)
-  Shuffler { alphabet, shape, request: proof_only(request), labeled: proof_only(in_labels) }
+  Shuffler {
+    alphabet,
+    separators: fixed,
+    length,
+    circular,
+    shape,
+    request: proof_only(request),
+    labeled: proof_only(in_labels),
+  }
 }
 
 fn shape_of(take symbols: List<u32>, length: Int, is_separator: [Bool], circular: Bool) -> Shape {
@@ -200,7 +231,18 @@ pub fn Shuffler.draw_with<T, E>(self, below: fn(Int) -> Int fails E) -> List<T>
   claim (fails OnlyOriginal) == @has_only_original()
   claim if succeeds { @request.allows(result) }
 
-  shuffled = match @shape {
+  shuffled = @draw_labels(below)
+  drawn = shuffled.map(label => @alphabet[label])
+  proof rules.spelling(@labeled, @alphabet, @request, shuffled, drawn)
+  drawn
+}
+
+fn Shuffler.draw_labels<T, E>(self, below: fn(Int) -> Int fails E) -> List<u32>
+    fails OnlyOriginal | E {
+  claim (fails OnlyOriginal) == @has_only_original()
+  claim if succeeds { @labeled.allows(result) }
+
+  match @shape {
     :only_original => fail OnlyOriginal {}
     :ring(ring) => ring.draw(n => checked_below(n, below))
     :line(line, turn) => {
@@ -210,10 +252,6 @@ pub fn Shuffler.draw_with<T, E>(self, below: fn(Int) -> Int fails E) -> List<T>
       turned
     }
   }
-
-  drawn = shuffled.map(label => @alphabet[label])
-  proof rules.spelling(@labeled, @alphabet, @request, shuffled, drawn)
-  drawn
 }
 
 fn checked_below<E>(n: Int, below: fn(Int) -> Int fails E) -> Int fails E {

@@ -17,7 +17,7 @@ import ./swaps
 // `lap_counts` has the numbers of equal laps that a shuffle could be made of, starting with 1.
 // `weights` has their odds, and is empty if there's only the one.
 pub type Ring {
-  pub readonly original: ProofOnly<List<u32>>,
+  pub readonly original: List<u32>,
   pub readonly length: ProofOnly<Int>,
   routes: Routes,
   lap_counts: List<Int>,
@@ -36,7 +36,7 @@ pub fn Ring.new(symbols: [u32], length: Int) -> Ring? {
   routes = Routes.through(try graph_of(symbols, length))
   lap_counts = lap_counts_of(routes.overlaps)
   weights = if lap_counts.size == 1 { [] } else { lap_counts.map(laps => weight(routes, laps)) }
-  Ring { original: proof_only(symbols), length: proof_only(length), routes, lap_counts, weights }
+  Ring { original: symbols, length: proof_only(length), routes, lap_counts, weights }
 }
 
 // Returns none if there's no other ring.

@@ -1,0 +1,93 @@
+// The cases of the motif test that its ticket gave, and how it fails.
+
+import fragments { InvalidInput, MotifReport, MotifRow, OnlyOriginal, Shuffler }
+import random
+
+const log = """
+  home search item cart home deals item home search item cart home deals item home pay .
+  home deals item home search item cart home deals item home search item cart pay .
+  home search item cart home deals item home deals item home search item cart home exit .
+  home deals item home search item cart home search item cart home deals item exit .
+  """
+
+fn events_in(text: Str) -> List<Text> { text.words().map(word => "{word}") }
+
+fn shop() -> Shuffler<Text> { Shuffler<Text>.new(events_in(log), 2, separators: ["."]) }
+
+fn figures<T: Owned>(row: MotifRow<T>) -> Text {
+  "{row.count}, {row.mean}, {row.lowest}, {row.highest}, {row.p_more}, {row.p_less}, "
+    + "{row.adjusted_p}"
+}
+
+// Tests the words of `motifs`, from seed 1.
+fn tested(shuffler: Shuffler<u8>, motifs: Str, rounds: Int = 99) -> MotifReport<u8> {
+  var rng = random.new(1)
+  shuffler.test_motifs(motifs.words().map(word => copy word.bytes), rounds, edit rng)
+}
+
+test "the shop's log has one habit among three named motifs" {
+  var rng = random.new(2027), by_hand = random.new(2027)
+  motifs = ["search item cart", "home search item", "cart home deals"].map(name => events_in(name))
+  report = shop().test_motifs(motifs, 999, edit rng)
+  expect report.rows().map(row => row.motif) == motifs
+  expect report.rows().map(row => figures(row)) == [
+    "8, 4.002, 0, 8, 0.001, 1, 0.003",
+    "8, 8, 8, 8, 1, 1, 1",
+    "5, 3.061, 0, 6, 0.103, 0.985, 0.345",
+  ]
+
+  expect report.rows().map(row => row.has_varied) == [true, false, true]
+  expect report.row(0).score.to_fixed(3) == "2.551" and report.row(1).score == 0.0
+  shuffler = shop()
+  for _ in 0..999 { _ = shuffler.draw(edit by_hand) }
+  expect shuffler.draw(edit rng) == shuffler.draw(edit by_hand)
+}
+
+test "a ring's motifs run on past its end, but not round it twice" {
+  report = tested(Shuffler<u8>.new("aabbab", 1, circular: true), "ba aba aaa aabbaba az")
+  expect report.rows().map(row => figures(row)) == [
+    "2, 1.9, 1, 3, 0.73, 0.83, 1",
+    "1, 1.07, 0, 3, 0.73, 0.83, 1",
+    "0, 0.27, 0, 1, 1, 0.73, 1",
+    "0, 0, 0, 0, 1, 1, 1",
+    "0, 0, 0, 0, 1, 1, 1",
+  ]
+
+  expect report.rows().map(row => row.has_varied) == [true, true, true, false, false]
+}
+
+test "a pinned ring's motifs run on past its end, and a line's don't" {
+  ring = tested(Shuffler<u8>.new("abab.aa", 1, ".", circular: true), "aaa bb")
+  expect figures(ring.row(0)) == "1, 0.72, 0, 2, 0.59, 0.87, 1"
+
+  line = tested(Shuffler<u8>.new("abab.aa", 1, "."), "aaa bb")
+  expect line.row(0).count == 0 and not line.row(0).has_varied
+  expect figures(line.row(1)) == "0, 0.46, 0, 1, 1, 0.54, 1"
+}
+
+test "an invalid request is refused" {
+  shuffler = Shuffler<u8>.new("abc.abc.abc.abaca", 2, separators: ".;")
+  row = tested(shuffler, "abc").row(0)
+  expect row.count == 3 and not row.has_varied
+  expect tested(shuffler, "abc", rounds: 0) fails :no_rounds(0)
+  expect tested(shuffler, "abc", rounds: -5) fails :no_rounds(-5)
+  expect tested(shuffler, "") fails :no_motifs
+  expect tested(shuffler, "ab") fails :motif_too_short(0, 2, 2)
+  expect tested(shuffler, "bc.") fails :separator_in_motif(0)
+  expect tested(shuffler, "abc zz; ab") fails :separator_in_motif(1)
+}
+
+test "a test fails if there's only the original, unless it's invalid too" {
+  banana = Shuffler<u8>.new("banana", 2)
+  expect tested(banana, "ana") fails OnlyOriginal {}
+  expect tested(banana, "ana", rounds: 0) fails :no_rounds(0)
+  expect tested(banana, "ana an") fails :motif_too_short(1, 2, 2)
+}
+
+test "a refusal says what's invalid" {
+  expect "{InvalidInput.no_rounds(0)}" == "the number of rounds is 0, but has to be at least 1"
+  expect "{InvalidInput.no_motifs}" == "there are no motifs to test"
+  expect "{InvalidInput.separator_in_motif(1)}" == "the motif at index 1 holds a separator"
+  expect "{InvalidInput.motif_too_short(0, 2, 3)}"
+    == "the motif at index 0 has size 2, but has to be longer than the fragment length, 3"
+}
