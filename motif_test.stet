@@ -39,7 +39,12 @@ pub fn Shuffler.test_motifs_with<T, E>(
     sample.add(tally.hits)
   }
 
+  is_separator = @alphabet.map(symbol => @separators.has(symbol))
+  symbols = original.count(label => not is_separator[label])
+  frozen = if @shape is :line(line, _) { symbols - line.movable() } else { 0 }
   report.of(
+    symbols,
+    frozen,
     report.Motifs { named: motifs, numbers: matcher.numbers },
     sample.figures(matcher.motif_count()),
   )

@@ -17,7 +17,7 @@ import ./trees { Trees }
 // Only the stretches that have more than one shuffle are listed.
 pub type Line {
   pub readonly original: List<u32>,
-  pub readonly length: ProofOnly<Int>,
+  pub readonly length: Int,
   pub readonly fixed: ProofOnly<List<Bool>>,
   stretches: List<Stretch>,
 }
@@ -58,7 +58,7 @@ pub fn Line.new(take symbols: List<u32>, length: Int, is_separator: [Bool]) -> L
     start = end + 1
   }
 
-  Line { original: symbols, length: proof_only(length), fixed: proof_only(fixed), stretches }
+  Line { original: symbols, length, fixed: proof_only(fixed), stretches }
 }
 
 // Returns none if a stretch has no other shuffle.
@@ -75,6 +75,11 @@ fn graph_of(stretch: [u32], length: Int) -> Overlaps? {
 }
 
 pub fn Line.has_several(self) -> Bool { not @stretches.is_empty() }
+
+// Counts the symbols in the stretches that have more than one shuffle.
+pub fn Line.movable(self) -> Int {
+  @stretches.sum(stretch => stretch.end + @length - 1 - stretch.start)
+}
 
 pub fn Line.count(self, edit budget: Budget) -> Nat {
   // Every stretch is paid for before the slow ones are counted, so that a refusal comes early.

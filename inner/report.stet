@@ -26,12 +26,25 @@ pub data Row<T: Owned> {
 // Each row's motif, and its number in the figures.
 pub data Motifs<T: Owned> { named: List<List<T>>, numbers: List<u32> }
 
+// `symbols` is how many aren't separators. Of those, `frozen` are in a stretch that has no other
+// shuffle, so the test says nothing about them.
+//
 // A row is only made when it's asked for. Holding them all would copy a symbol for each time that
 // it's in a motif, and there's no telling how much memory a caller's symbols take.
-pub type Report<T: Copy + Owned> { motifs: Motifs<T>, figures: Figures }
+pub type Report<T: Copy + Owned> {
+  pub readonly symbols: Int,
+  pub readonly frozen: Int,
+  motifs: Motifs<T>,
+  figures: Figures,
+}
 
-pub fn of<T: Copy + Owned>(take motifs: Motifs<T>, take figures: Figures) -> Report<T> {
-  Report { motifs, figures }
+pub fn of<T: Copy + Owned>(
+  symbols: Int,
+  frozen: Int,
+  take motifs: Motifs<T>,
+  take figures: Figures,
+) -> Report<T> {
+  Report { symbols, frozen, motifs, figures }
 }
 
 pub fn Report.row_count(self) -> Size { @motifs.numbers.size }

@@ -29,6 +29,7 @@ test "the shop's log has one habit among three named motifs" {
   var rng = random.new(2027), by_hand = random.new(2027)
   motifs = ["search item cart", "home search item", "cart home deals"].map(name => events_in(name))
   report = shop().test_motifs(motifs, 999, edit rng)
+  expect (report.frozen, report.symbols) == (0, 62)
   expect report.rows().map(row => row.motif) == motifs
   expect report.rows().map(row => figures(row)) == [
     "8, 4.002, 0, 8, 0.001, 1, 0.003",
@@ -63,6 +64,15 @@ test "a pinned ring's motifs run on past its end, and a line's don't" {
   line = tested(Shuffler<u8>.new("abab.aa", 1, "."), "aaa bb")
   expect line.row(0).count == 0 and not line.row(0).has_varied
   expect figures(line.row(1)) == "0, 0.46, 0, 1, 1, 0.54, 1"
+}
+
+test "the symbols of a stretch that has no other shuffle are frozen" {
+  ring = tested(Shuffler<u8>.new("abab.aa", 1, ".", circular: true), "aaa bb")
+  line = tested(Shuffler<u8>.new("abab.aa", 1, "."), "aaa bb")
+  expect (ring.frozen, ring.symbols) == (0, 6) and (line.frozen, line.symbols) == (2, 6)
+
+  visits = tested(Shuffler<u8>.new("abc.abc.abc.abaca", 2, "."), "abc")
+  expect (visits.frozen, visits.symbols) == (9, 14)
 }
 
 test "an invalid request is refused" {
