@@ -18,7 +18,8 @@ import ./inner/matcher { Matcher }
 import ./inner/report
 import ./inner/ring { Ring }
 import ./inner/rules
-import ./inner/sample { Sample }
+import ./inner/sample { Figures, Sample }
+import ./inner/survey { Survey }
 import ./inner/tally { Tally }
 
 part motif_test
@@ -35,6 +36,7 @@ pub type InvalidInput =
   | no_motifs
   | separator_in_motif(at: Int)
   | motif_too_short(at: Int, size: Int, length: Int)
+  | survey_too_short(size: Int, length: Int)
 
 InvalidInput is Shown {
   fn text(self) -> Text {
@@ -47,6 +49,8 @@ InvalidInput is Shown {
       :motif_too_short(at, size, length) =>
         "the motif at index {at} has size {size}, but has to be longer than the fragment length, "
           + "{length}"
+      :survey_too_short(size, length) =>
+        "the survey's size is {size}, but has to be longer than the fragment length, {length}"
     }
   }
 }
@@ -119,6 +123,7 @@ pub fn shuffle_text(
 pub type Shuffler<T: Key + Copy + Owned> {
   alphabet: List<T>,
   separators: Set<T>,
+  size: Size,
   length: Int,
   circular: Bool,
   shape: Shape,
@@ -160,6 +165,7 @@ pub fn Shuffler.new(
   Shuffler {
     alphabet,
     separators: fixed,
+    size: symbols.size,
     length,
     circular,
     shape,

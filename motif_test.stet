@@ -28,26 +28,68 @@ pub fn Shuffler.test_motifs_with<T, E>(
   if rounds < 1 { fail InvalidInput.no_rounds(rounds) }
   @check_motifs(motifs)
 
-  original = @original_labels()
-  matcher = Matcher.new(@in_labels(motifs, original.size))
+  matcher = Matcher.new(@in_labels(motifs))
+  sample = @sample(
+    rounds,
+    below,
+    (take member, edit tally) => matcher.count(member, @circular, edit tally),
+  )
+  @report(:named(motifs, matcher.numbers), sample.figures(matcher.motif_count()))
+}
+
+// Tests every motif of `size` symbols that occurs in the original or in any of the next `rounds`
+// draws. The report has the highest score first, and ties in the order that they first occur.
+pub fn Shuffler.survey(self, size: Int, rounds: Int, edit rng: random.Rng) -> MotifReport<T>
+    fails InvalidInput | OnlyOriginal uses nothing {
+  @survey_with(size, rounds, n => rng.below(n))
+}
+
+// Like `survey`, with your own random numbers, as in `draw_with`.
+pub fn Shuffler.survey_with<T, E>(
+  self,
+  size: Int,
+  rounds: Int,
+  below: fn(Int) -> Int fails E,
+) -> MotifReport<T> fails InvalidInput | OnlyOriginal | E uses nothing {
+  if rounds < 1 { fail InvalidInput.no_rounds(rounds) }
+  if size <= @length { fail InvalidInput.survey_too_short(size, @length) }
+
+  is_separator = @separator_labels()
+  var survey = Survey.new(size)
+  sample = @sample(rounds, below, (take member, edit tally) => {
+    survey.count(member, is_separator, @circular, edit tally)
+  })
+
+  figures = sample.figures(survey.motif_count())
+  @report(:surveyed(survey, @alphabet), figures)
+}
+
+// Counts the motifs of the original, and then of each round.
+fn Shuffler.sample<T, E>(
+  self,
+  rounds: Int,
+  below: fn(Int) -> Int fails E,
+  count: fn(take List<u32>, edit Tally),
+) -> Sample fails OnlyOriginal | E {
   var sample = Sample.new(), tally = Tally.new()
-  matcher.count(original, @circular, edit tally)
-  sample.add(tally.hits)
-  for _ in 0..rounds {
+  for round in 0..=rounds {
     tally.clear()
-    matcher.count(@draw_labels(below), @circular, edit tally)
+    count(if round == 0 { @original_labels() } else { @draw_labels(below) }, edit tally)
     sample.add(tally.hits)
   }
 
-  is_separator = @alphabet.map(symbol => @separators.has(symbol))
-  symbols = original.count(label => not is_separator[label])
-  frozen = if @shape is :line(line, _) { symbols - line.movable() } else { 0 }
-  report.of(
-    symbols,
-    frozen,
-    report.Motifs { named: motifs, numbers: matcher.numbers },
-    sample.figures(matcher.motif_count()),
-  )
+  sample
+}
+
+fn Shuffler.report(self, take motifs: report.Motifs<T>, take figures: Figures) -> MotifReport<T> {
+  :line(line, _) = @shape else return report.of(@size, frozen: 0, motifs, figures)
+  is_separator = @separator_labels()
+  symbols = line.original.count(label => not is_separator[label])
+  report.of(symbols, symbols - line.movable(), motifs, figures)
+}
+
+fn Shuffler.separator_labels(self) -> List<Bool> {
+  @alphabet.map(symbol => @separators.has(symbol))
 }
 
 fn Shuffler.check_motifs(self, motifs: [List<T>]) fails InvalidInput {
@@ -72,7 +114,7 @@ fn Shuffler.original_labels(self) -> List<u32> fails OnlyOriginal {
 
 // A symbol that the sequence lacks gets a label that none of its own have. So does the whole of a
 // motif that's too long, which could otherwise go round a ring twice.
-fn Shuffler.in_labels(self, motifs: [List<T>], sequence_size: Size) -> List<List<u32>> {
+fn Shuffler.in_labels(self, motifs: [List<T>]) -> List<List<u32>> {
   lacking = u32(@alphabet.size)
   var labels_by_symbol = Map<T, u32>()
   for motif in motifs {
@@ -84,10 +126,6 @@ fn Shuffler.in_labels(self, motifs: [List<T>], sequence_size: Size) -> List<List
   }
 
   motifs.map(motif => {
-    if motif.size > sequence_size {
-      [lacking]
-    } else {
-      motif.map(symbol => labels_by_symbol[symbol])
-    }
+    if motif.size > @size { [lacking] } else { motif.map(symbol => labels_by_symbol[symbol]) }
   })
 }

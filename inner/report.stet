@@ -1,6 +1,7 @@
 // What a motif test found. The *sample* is the original and the rounds together.
 
 import ./sample { Figures }
+import ./survey { Survey }
 
 // `count` is in the original, and `mean`, `lowest` and `highest` are over the sample.
 //
@@ -23,8 +24,10 @@ pub data Row<T: Owned> {
   adjusted_p: F64,
 }
 
-// Each row's motif, and its number in the figures.
-pub data Motifs<T: Owned> { named: List<List<T>>, numbers: List<u32> }
+// Named motifs come with their numbers in the figures. A survey's are spelled from its labels.
+pub type Motifs<T: Owned> =
+  | named(List<List<T>>, numbers: List<u32>)
+  | surveyed(Survey, alphabet: List<T>)
 
 // `symbols` is how many aren't separators. Of those, `frozen` are in a stretch that has no other
 // shuffle, so the test says nothing about them.
@@ -47,16 +50,26 @@ pub fn of<T: Copy + Owned>(
   Report { symbols, frozen, motifs, figures }
 }
 
-pub fn Report.row_count(self) -> Size { @motifs.numbers.size }
+pub fn Report.row_count(self) -> Size {
+  match @motifs {
+    :named(motifs, _) => motifs.size
+    :surveyed(_, _) => @figures.ranking.size
+  }
+}
 
 pub fn Report.row(self, at: Int) -> Row<T> {
   require 0 <= at < @row_count()
 
-  number = @motifs.numbers[at]
+  (motif, number) = match @motifs {
+    :named(motifs, numbers) => (copy motifs[at], numbers[at])
+    :surveyed(survey, alphabet) =>
+      (survey.spell(@figures.ranking[at]).map(label => alphabet[label]), @figures.ranking[at])
+  }
+
   summary = @figures.summaries[number]
   members = F64(summary.members)
   Row {
-    motif: @motifs.named[at],
+    motif,
     count: summary.observed,
     mean: summary.mean(),
     lowest: summary.lowest,

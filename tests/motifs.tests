@@ -25,6 +25,11 @@ fn tested(shuffler: Shuffler<u8>, motifs: Str, rounds: Int = 99) -> MotifReport<
   shuffler.test_motifs(motifs.words().map(word => copy word.bytes), rounds, edit rng)
 }
 
+fn surveyed(shuffler: Shuffler<u8>, size: Int, rounds: Int = 99) -> MotifReport<u8> {
+  var rng = random.new(1)
+  shuffler.survey(size, rounds, edit rng)
+}
+
 test "the shop's log has one habit among three named motifs" {
   var rng = random.new(2027), by_hand = random.new(2027)
   motifs = ["search item cart", "home search item", "cart home deals"].map(name => events_in(name))
@@ -42,6 +47,31 @@ test "the shop's log has one habit among three named motifs" {
   shuffler = shop()
   for _ in 0..999 { _ = shuffler.draw(edit by_hand) }
   expect shuffler.draw(edit rng) == shuffler.draw(edit by_hand)
+}
+
+test "a survey of the shop's log has the highest scores first, and ties as they first occur" {
+  var rng = random.new(2027)
+  rows = shop().survey(3, 999, edit rng).rows().list()
+  expect rows.size == 18
+  expect rows[..4].map(row => "{row.motif.join(" ")}: {figures(row)}") == [
+    "search item cart: 8, 4.002, 0, 8, 0.001, 1, 0.004",
+    "deals item cart: 0, 3.998, 0, 8, 1, 0.001, 0.004",
+    "deals item home: 7, 3.52, 0, 7, 0.003, 1, 0.009",
+    "search item home: 0, 3.48, 0, 7, 1, 0.003, 0.009",
+  ]
+
+  expect rows[0].score == rows[1].score and rows[2].score == rows[3].score
+  expect rows[14..].all(row => not row.has_varied)
+  expect rows[14..].map(row => row.motif.join(" "))
+    == ["home search item", "item cart home", "home deals item", "item cart pay"]
+}
+
+test "a survey that's longer than every stretch has no rows" {
+  circular = each(false, true)
+  expect surveyed(Shuffler<u8>.new("aabbab", 1, ".", circular), each(7, Int.max_value()))
+      .row_count()
+    == 0
+  expect surveyed(Shuffler<u8>.new("aab.bab.", 1, ".", circular), 4).row_count() == 0
 }
 
 test "a ring's motifs run on past its end, but not round it twice" {
@@ -85,6 +115,9 @@ test "an invalid request is refused" {
   expect tested(shuffler, "ab") fails :motif_too_short(0, 2, 2)
   expect tested(shuffler, "bc.") fails :separator_in_motif(0)
   expect tested(shuffler, "abc zz; ab") fails :separator_in_motif(1)
+  expect surveyed(shuffler, 2) fails :survey_too_short(2, 2)
+  expect surveyed(shuffler, -1) fails :survey_too_short(-1, 2)
+  expect surveyed(shuffler, 3, rounds: 0) fails :no_rounds(0)
 }
 
 test "a test fails if there's only the original, unless it's invalid too" {
@@ -92,6 +125,9 @@ test "a test fails if there's only the original, unless it's invalid too" {
   expect tested(banana, "ana") fails OnlyOriginal {}
   expect tested(banana, "ana", rounds: 0) fails :no_rounds(0)
   expect tested(banana, "ana an") fails :motif_too_short(1, 2, 2)
+  expect surveyed(banana, each(3, 7)) fails OnlyOriginal {}
+  expect surveyed(banana, 2) fails :survey_too_short(2, 2)
+  expect tested(Shuffler<u8>.new("", 1, circular: each(false, true)), "ab") fails OnlyOriginal {}
 }
 
 test "a refusal says what's invalid" {
@@ -100,4 +136,6 @@ test "a refusal says what's invalid" {
   expect "{InvalidInput.separator_in_motif(1)}" == "the motif at index 1 holds a separator"
   expect "{InvalidInput.motif_too_short(0, 2, 3)}"
     == "the motif at index 0 has size 2, but has to be longer than the fragment length, 3"
+  expect "{InvalidInput.survey_too_short(2, 3)}"
+    == "the survey's size is 2, but has to be longer than the fragment length, 3"
 }
