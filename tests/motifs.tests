@@ -139,3 +139,14 @@ test "a refusal says what's invalid" {
   expect "{InvalidInput.survey_too_short(2, 3)}"
     == "the survey's size is 2, but has to be longer than the fragment length, 3"
 }
+
+test "few shuffles of the shop's log seem to have a habit" {
+  var rng = random.new(7), alarms = 0
+  shuffler = shop()
+  for _ in 0..1_000 {
+    report = Shuffler<Text>.new(shuffler.draw(edit rng), 2, ["."]).survey(3, 19, edit rng)
+    alarms += Int(report.rows().any(row => row.adjusted_p <= 0.05))
+  }
+
+  expect alarms == 49  // About 50 are allowed, and these are what the seed gives.
+}

@@ -132,3 +132,40 @@ test "a number that's just out of range panics, whichever request it answers" {
       == "`below(n)` returned a number outside 0 to n - 1"
   }
 }
+
+test "wherever `below` fails, a motif test fails in the same way, and asks for nothing more" {
+  shuffler = each(Sample.line, :pinned_ring, :short_laps).shuffler()
+  var rng = random.new(1), needed = 0
+  for _ in 0..3 {
+    _ = shuffler.draw_with(n => {
+      needed += 1
+      rng.below(n)
+    })
+  }
+
+  for supply in 0..needed {
+    var first = Supply { left: supply }, second = Supply { left: supply }
+    expect shuffler.test_motifs_with([copy "abc".bytes], 3, n => first.below(n)) fails RanOut { .. }
+    expect shuffler.survey_with(3, 3, n => second.below(n)) fails RanOut { .. }
+    expect first.left == -1 and second.left == -1
+  }
+}
+
+type Supply { left: Int, rng: random.Rng = random.new(1) }
+
+fn Supply.below(edit self, n: Int) -> Int {
+  @left -= 1
+  if @left < 0 { fail RanOut { after: 0 } }
+  @rng.below(n)
+}
+
+test "a report doesn't depend on how symbols sort or hash" (seed: u64) {
+  sample = each(Sample.stretches, :ring)
+  var first = random.new(seed), second = random.new(seed)
+  words = sample.word.bytes.map(symbol => renamed(symbol, seed))
+  shuffler = Shuffler<Text>.new(words, sample.length, [renamed('|', seed)], sample.circular)
+  expect shuffler.survey(4, 5, edit first).rows().map(row => (row.motif, row.adjusted_p))
+    == sample.shuffler().survey(4, 5, edit second).rows().map(row => {
+      (row.motif.map(symbol => renamed(symbol, seed)), row.adjusted_p)
+    })
+}
