@@ -15,6 +15,7 @@ import ./inner/labels
 import ./inner/line { Line, separator_places }
 import ./inner/makeup
 import ./inner/matcher { Matcher }
+import ./inner/memory { Memory }
 import ./inner/report
 import ./inner/ring { Ring }
 import ./inner/rules

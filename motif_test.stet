@@ -6,6 +6,9 @@ pub type MotifReport<T: Copy + Owned> = report.Report<T>
 pub type MotifRow<T: Owned> = report.Row<T>
 pub type MotifRows<T: Copy + Owned> = report.Rows<T>
 
+// The test would need over about 2 GB. README.md says what takes the memory.
+pub type TestTooLarge = memory.TooLarge
+
 // Compares each motif's count with its counts in the next `rounds` draws. The report has a row for
 // each, in the same order. A motif has to be longer than the fragment length, and hold no
 // separator.
@@ -14,7 +17,7 @@ pub fn Shuffler.test_motifs(
   motifs: [List<T>],
   rounds: Int,
   edit rng: random.Rng,
-) -> MotifReport<T> fails InvalidInput | OnlyOriginal uses nothing {
+) -> MotifReport<T> fails InvalidInput | OnlyOriginal | TestTooLarge uses nothing {
   @test_motifs_with(motifs, rounds, n => rng.below(n))
 }
 
@@ -24,23 +27,23 @@ pub fn Shuffler.test_motifs_with<T, E>(
   motifs: [List<T>],
   rounds: Int,
   below: fn(Int) -> Int fails E,
-) -> MotifReport<T> fails InvalidInput | OnlyOriginal | E uses nothing {
+) -> MotifReport<T> fails InvalidInput | OnlyOriginal | TestTooLarge | E uses nothing {
   if rounds < 1 { fail InvalidInput.no_rounds(rounds) }
   @check_motifs(motifs)
 
-  matcher = Matcher.new(@in_labels(motifs))
-  sample = @sample(
-    rounds,
-    below,
-    (take member, edit tally) => matcher.count(member, @circular, edit tally),
-  )
+  var allowed = @memory_besides_draws()
+  matcher = Matcher.new(@in_labels(motifs, edit allowed), edit allowed)
+  sample = @sample(rounds, below, allowed, (take member, edit tally, edit _) => {
+    matcher.count(member, @circular, edit tally)
+  })
+
   @report(:named(motifs, matcher.numbers), sample.figures(matcher.motif_count()))
 }
 
 // Tests every motif of `size` symbols that occurs in the original or in any of the next `rounds`
 // draws. The report has the highest score first, and ties in the order that they first occur.
 pub fn Shuffler.survey(self, size: Int, rounds: Int, edit rng: random.Rng) -> MotifReport<T>
-    fails InvalidInput | OnlyOriginal uses nothing {
+    fails InvalidInput | OnlyOriginal | TestTooLarge uses nothing {
   @survey_with(size, rounds, n => rng.below(n))
 }
 
@@ -50,18 +53,34 @@ pub fn Shuffler.survey_with<T, E>(
   size: Int,
   rounds: Int,
   below: fn(Int) -> Int fails E,
-) -> MotifReport<T> fails InvalidInput | OnlyOriginal | E uses nothing {
+) -> MotifReport<T> fails InvalidInput | OnlyOriginal | TestTooLarge | E uses nothing {
   if rounds < 1 { fail InvalidInput.no_rounds(rounds) }
   if size <= @length { fail InvalidInput.survey_too_short(size, @length) }
 
   is_separator = @separator_labels()
   var survey = Survey.new(size)
-  sample = @sample(rounds, below, (take member, edit tally) => {
-    survey.count(member, is_separator, @circular, edit tally)
-  })
+  sample = @sample(
+    rounds,
+    below,
+    @memory_besides_draws(),
+    (take member, edit tally, edit allowed) => {
+      survey.count(member, is_separator, @circular, edit tally, edit allowed)
+    },
+  )
 
   figures = sample.figures(survey.motif_count())
   @report(:surveyed(survey, @alphabet), figures)
+}
+
+fn Shuffler.memory_besides_draws(self) -> Memory fails OnlyOriginal | TestTooLarge {
+  var allowed = Memory.new()
+  allowed.spend(match @shape {
+    :only_original => fail OnlyOriginal {}
+    :ring(ring) => ring.draw_bytes()
+    :line(line, _) => line.draw_bytes()
+  })
+
+  allowed
 }
 
 // Counts the motifs of the original, and then of each round.
@@ -69,13 +88,15 @@ fn Shuffler.sample<T, E>(
   self,
   rounds: Int,
   below: fn(Int) -> Int fails E,
-  count: fn(take List<u32>, edit Tally),
-) -> Sample fails OnlyOriginal | E {
-  var sample = Sample.new(), tally = Tally.new()
+  take allowed: Memory,
+  count: fn(take List<u32>, edit Tally, edit Memory) fails TestTooLarge,
+) -> Sample fails OnlyOriginal | TestTooLarge | E {
+  var sample = Sample.new(rounds, edit allowed), tally = Tally.new()
   for round in 0..=rounds {
     tally.clear()
-    count(if round == 0 { @original_labels() } else { @draw_labels(below) }, edit tally)
-    sample.add(tally.hits)
+    member = if round == 0 { @original_labels() } else { @draw_labels(below) }
+    count(member, edit tally, edit allowed)
+    sample.add(tally.hits, edit allowed)
   }
 
   sample
@@ -114,11 +135,15 @@ fn Shuffler.original_labels(self) -> List<u32> fails OnlyOriginal {
 
 // A symbol that the sequence lacks gets a label that none of its own have. So does the whole of a
 // motif that's too long, which could otherwise go round a ring twice.
-fn Shuffler.in_labels(self, motifs: [List<T>]) -> List<List<u32>> {
+fn Shuffler.in_labels(self, motifs: [List<T>], edit allowed: Memory) -> List<List<u32>>
+    fails TestTooLarge {
   lacking = u32(@alphabet.size)
   var labels_by_symbol = Map<T, u32>()
   for motif in motifs {
-    for symbol in motif { labels_by_symbol[symbol] = lacking }
+    allowed.spend(80 + 12 * motif.size)  // This is for its labels, and the report's copy.
+    for symbol in motif {
+      if labels_by_symbol.put(symbol, lacking) is none { allowed.spend(memory.bytes_per_pair) }
+    }
   }
 
   for label, symbol in @alphabet {

@@ -97,6 +97,12 @@ pub fn Line.count(self, edit budget: Budget) -> Nat {
   products.product(counts)
 }
 
+pub fn Line.draw_bytes(self) -> Int {
+  var most = 0
+  for stretch in @stretches { most = max(most, stretch.routes.draw_bytes()) }
+  4 * @original.size + most
+}
+
 pub fn Line.draw<E>(self, below: fn(Int) -> Int fails E) -> List<u32> fails E {
   claim if succeeds { is_line_shuffle(result, @original, @length, @fixed) }
 

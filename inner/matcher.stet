@@ -1,6 +1,10 @@
 // Counts any number of named motifs in one pass over a sequence, by the Aho-Corasick algorithm.
 
+import ./memory { Memory, TooLarge, bytes_per_pair }
+import ./sample { bytes_per_motif }
 import ./tally { Tally }
+
+const bytes_per_node = 12 + bytes_per_pair
 
 // A node stands for the start of some motif, and node 0 for nothing yet. `fallback` is the longest
 // other node that it ends in, and `motif` is the longest whole motif that it ends in.
@@ -16,16 +20,17 @@ pub type Matcher {
   longest: Size = 0,
 }
 
-pub fn Matcher.new(motifs: [List<u32>]) -> Matcher {
+pub fn Matcher.new(motifs: [List<u32>], edit memory: Memory) -> Matcher fails TooLarge {
   require every motif in motifs { motif.size > 0 }
 
+  memory.spend(motifs.size * bytes_per_motif)
   var matcher = Matcher { numbers: List.filled(motifs.size, u32(0)) }
   var reached = List.filled(motifs.size, u32(0)), unfinished = List.filled_by(motifs.size, at => at)
 
   // All the motifs grow in step, since a node is made from the shorter ones that it ends in.
   while not unfinished.is_empty() {
     for at in unfinished {
-      reached[at] = matcher.child(reached[at], motifs[at][matcher.longest])
+      reached[at] = matcher.child(reached[at], motifs[at][matcher.longest], edit memory)
       if motifs[at].size == matcher.longest + 1 { matcher.numbers[at] = matcher.mark(reached[at]) }
     }
 
@@ -37,8 +42,9 @@ pub fn Matcher.new(motifs: [List<u32>]) -> Matcher {
 }
 
 // Returns the node that's one symbol longer, and makes it if it's new.
-fn Matcher.child(edit self, parent: u32, symbol: u32) -> u32 {
+fn Matcher.child(edit self, parent: u32, symbol: u32, edit memory: Memory) -> u32 fails TooLarge {
   if @children.get((parent, symbol)) is some(known) { return known }
+  memory.spend(bytes_per_node)
   fallback = if parent == 0 { 0 } else { @after(@nodes[parent].fallback, symbol) }
   node = u32(@nodes.size)
   @nodes.push(Node { fallback, motif: @nodes[fallback].motif })

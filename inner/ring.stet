@@ -135,6 +135,8 @@ pub fn Ring.count(self, edit budget: Budget) -> Nat {
   share.times(tickets)
 }
 
+pub fn Ring.draw_bytes(self) -> Int { @routes.draw_bytes() }
+
 // Draws a ring, each as likely as any other, and cuts it open at a random place.
 pub fn Ring.draw<E>(self, below: fn(Int) -> Int fails E) -> List<u32> fails E {
   claim if succeeds { is_same_ring(result, @original, @length) }

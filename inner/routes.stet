@@ -45,6 +45,11 @@ pub fn Routes.tree_chance(self, take trees: Trees) -> Fraction {
   Fraction { numerator: trees.count(), denominator: choices.value() }
 }
 
+// The most memory that a draw takes: a list of exits, the route, and a little for each node.
+pub fn Routes.draw_bytes(self) -> Int {
+  8 * @overlaps.edges.sum(edge => Int(edge.copies)) + 12 * @overlaps.node_count()
+}
+
 // Draws a route, each as likely as any other, and returns the first symbol of each of its edges.
 // It's one of `laps` equal laps, a number that has to divide the copies of every edge.
 pub fn Routes.draw<E>(self, laps: Int, below: fn(Int) -> Int fails E) -> List<u32> fails E {

@@ -3,24 +3,44 @@
 //
 // A member only lists the motifs that it has, so those that it lacks cost it no time or memory.
 
+import ./memory { Memory, TooLarge }
 import ./scores { Score, Summary }
+
+// What a motif's figures take while they're worked out. Whoever finds the motif pays for them.
+pub const bytes_per_motif = 64
+
+const bytes_per_member = 4
+const bytes_per_hit = 8
+
+// The rounds are all drawn alike, so once they have this many hits, they show what the rest will
+// need. Then a refusal needn't wait until the memory is full, which can take hours.
+const enough_to_foresee = 100_000
 
 // Motifs are numbered from 0.
 pub data Hit { motif: u32, count: u32 }
 
 // The hits of member n are those in `offsets[n]..offsets[n + 1]`.
-pub type Sample { hits: List<Hit>, offsets: List<u32> }
+pub type Sample { rounds: Int, hits: List<Hit>, offsets: List<u32> }
 
 // `ranking` lists the motifs from the highest score down, and ties by their numbers. `reached` says
 // for each motif how many members have some motif that scores at least as high.
 pub data Figures { summaries: List<Summary>, ranking: List<u32>, reached: List<u32> }
 
-pub fn Sample.new() -> Sample { Sample { hits: [], offsets: [0] } }
+pub fn Sample.new(rounds: Int, edit memory: Memory) -> Sample fails TooLarge {
+  memory.spend(i128(rounds) * bytes_per_member)
+  Sample { rounds, hits: [], offsets: [0] }
+}
 
 // Adds a member, which has at most one hit for each motif.
-pub fn Sample.add(edit self, hits: [Hit]) {
+pub fn Sample.add(edit self, hits: [Hit], edit memory: Memory) fails TooLarge {
+  memory.spend(hits.size * bytes_per_hit)
   @hits.extend(hits)
   @offsets.push(u32(@hits.size))
+
+  (done, drawn_hits) = (@size() - 1, @hits.size - @member(0).size)
+  if drawn_hits >= enough_to_foresee {
+    memory.check(i128(drawn_hits) * bytes_per_hit * (@rounds - done) / done)
+  }
 }
 
 fn Sample.size(self) -> Size { @offsets.size - 1 }

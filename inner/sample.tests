@@ -1,11 +1,13 @@
+import ./memory { Memory, TooLarge }
+
 type Count = u32 where it <= 4
 type Members = List<[Count; 4]> where 1 <= it.size <= 30
 
 fn figures_of(members: [[Count; 4]]) -> Figures {
-  var sample = Sample.new()
+  var memory = Memory.new(), sample = Sample.new(members.size - 1, edit memory)
   for counts in members {
     hits = List.filled_by(4, motif => Hit { motif: u32(motif), count: counts[motif] })
-    sample.add(hits.filter(hit => hit.count > 0).reversed())
+    sample.add(hits.filter(hit => hit.count > 0).reversed(), edit memory)
   }
 
   sample.figures(4)
@@ -26,4 +28,30 @@ test "at most k members would get an adjusted p of k in the sample's size" (memb
   })
 
   for k in 0..=members.size { expect least.count(reached => reached <= k) <= k }
+}
+
+// Returns how many members were added before a refusal, or none if they all were.
+fn refused_after(original_hits: Size, round_hits: Size, rounds: Int, bytes: Size) -> Int? {
+  var memory = Memory.new(bytes), sample = Sample.new(rounds, edit memory)
+  for added in 0..=rounds {
+    size = if added == 0 { original_hits } else { round_hits }
+    sample.add(
+      List.filled_by(size, at => Hit { motif: u32(at), count: 1 }),
+      edit memory,
+    ) catch TooLarge(_) {
+      return added
+    }
+  }
+
+  none
+}
+
+test "a sample is refused when it's full, or as soon as its rounds show that it will be" {
+  expect refused_after(10, 10, rounds: 9, bytes: 836) is none
+  expect refused_after(10, 10, rounds: 9, bytes: 835) == 9
+  expect refused_after(50_000, 50_000, rounds: 9, bytes: 4_000_036) is none
+  expect refused_after(50_000, 50_000, rounds: 9, bytes: 4_000_035) == 2
+
+  // The original may be unlike the rounds, so nothing is foreseen from it.
+  expect refused_after(200_000, 10, rounds: 99, bytes: 2_000_000) is none
 }

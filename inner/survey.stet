@@ -2,11 +2,13 @@
 // they first occur. As in labels.stet, each level doubles the size, so a long motif costs little
 // more than a short one. But here a label has to mean the same in every sequence.
 
+import ./memory { Memory, TooLarge, bytes_per_pair }
+import ./sample { bytes_per_motif }
 import ./tally { Tally }
 
 // A level's fragments each join two of the level before, which start `shift` symbols apart. A
-// fragment's label is its position in `pairs`.
-type Level { shift: Int, pairs: Map<(u32, u32), Bool> }
+// fragment's label is its position in `pairs`, and a new one costs `bytes_each`.
+type Level { shift: Int, bytes_each: Int, pairs: Map<(u32, u32), Bool> }
 
 pub type Survey { size: Int, levels: List<Level> }
 
@@ -16,8 +18,9 @@ pub fn Survey.new(size: Int) -> Survey {
   var levels = List<Level>(), covered = 1
   while covered < size {
     shift = min(covered, size - covered)
-    levels.push(Level { shift, pairs: Map() })
     covered += shift
+    bytes_each = bytes_per_pair + if covered == size { bytes_per_motif } else { 0 }
+    levels.push(Level { shift, bytes_each, pairs: Map() })
   }
 
   Survey { size, levels }
@@ -32,25 +35,34 @@ pub fn Survey.count(
   is_separator: [Bool],
   circular: Bool,
   edit tally: Tally,
-) {
+  edit memory: Memory,
+) fails TooLarge {
   if @size > symbols.size { return }
-  if circular { symbols.append(copy symbols[..@size - 1]) }
+  if circular {
+    for at in 0..@size - 1 { symbols.push(symbols[at]) }
+  }
 
   var start = 0
   for end in 0..=symbols.size {
     if end < symbols.size and not is_separator[symbols[end]] { continue }
-    if end - start >= @size { @count_stretch(edit symbols[start..end], edit tally) }
+    if end - start >= @size {
+      @count_stretch(edit symbols[start..end], edit tally, edit memory)
+    }
+
     start = end + 1
   }
 }
 
 // Each level overwrites the labels of the one before.
-fn Survey.count_stretch(edit self, edit labels: [u32], edit tally: Tally) {
+fn Survey.count_stretch(edit self, edit labels: [u32], edit tally: Tally, edit memory: Memory)
+    fails TooLarge {
   var fragments = labels.size
   for edit level in @levels {
     fragments -= level.shift
     for at in 0..fragments {
+      known = level.pairs.size
       labels[at] = u32(level.pairs.position_or_insert((labels[at], labels[at + level.shift]), true))
+      if labels[at] == known { memory.spend(level.bytes_each) }
     }
   }
 

@@ -1,6 +1,6 @@
 // The cases of the motif test that its ticket gave, and how it fails.
 
-import fragments { InvalidInput, MotifReport, MotifRow, OnlyOriginal, Shuffler }
+import fragments { InvalidInput, MotifReport, MotifRow, OnlyOriginal, Shuffler, TestTooLarge }
 import random
 
 const log = """
@@ -128,6 +128,29 @@ test "a test fails if there's only the original, unless it's invalid too" {
   expect surveyed(banana, each(3, 7)) fails OnlyOriginal {}
   expect surveyed(banana, 2) fails :survey_too_short(2, 2)
   expect tested(Shuffler<u8>.new("", 1, circular: each(false, true)), "ab") fails OnlyOriginal {}
+}
+
+test "too many rounds are refused for their memory before any is drawn, but after other faults" {
+  rounds = each(500_000_000, Int.max_value())
+  shuffler = Shuffler<u8>.new("aabbab", 1, circular: each(false, true))
+  motifs = [copy "ab".bytes]
+  expect shuffler.test_motifs_with(motifs, rounds, _ => panic("it drew")) fails TestTooLarge {}
+  expect shuffler.survey_with(2, rounds, _ => panic("it drew")) fails TestTooLarge {}
+  expect surveyed(shuffler, 1, rounds) fails :survey_too_short(1, 1)
+  expect tested(shuffler, "a", rounds) fails :motif_too_short(0, 1, 1)
+  expect surveyed(Shuffler<u8>.new("banana", 2), 3, rounds) fails OnlyOriginal {}
+  expect tested(Shuffler<u8>.new("banana", 2), "ana", rounds) fails OnlyOriginal {}
+}
+
+test "a survey whose counts won't fit is refused in its first few thousand rounds" {
+  var rng = random.new(1), asked = 0
+  expect shop().survey_with(3, 100_000_000, n => {
+    asked += 1
+    rng.below(n)
+  }) fails TestTooLarge {}
+
+  expect asked < 1_000_000
+  expect "{TestTooLarge {}}".contains("over 2 GB of memory; try fewer rounds")
 }
 
 test "a refusal says what's invalid" {

@@ -1,0 +1,31 @@
+// The memory that one motif test may still use. It's all worked out from sizes, and never measured,
+// so the same test is refused on every machine.
+
+// An entry in a Map of pairs, just after its table has doubled.
+pub const bytes_per_pair = 32
+
+// The test would need more memory than it's allowed.
+pub data TooLarge {}
+
+TooLarge is Shown {
+  fn text(self) -> Text {
+    "the motif test would need over 2 GB of memory; try fewer rounds, a smaller survey size, a "
+      + "few named motifs, or a shorter sequence"
+  }
+}
+
+pub type Memory { left: Size }
+
+// Tests pass fewer `bytes`, to reach the end of the memory without using gigabytes.
+pub fn Memory.new(bytes: Size = 2_000_000_000) -> Memory { Memory { left: bytes } }
+
+// Fails if there's no room for so many more bytes.
+pub fn Memory.check(self, bytes: i128) fails TooLarge {
+  if bytes > @left { fail TooLarge {} }
+}
+
+// Sets bytes aside for the rest of the test.
+pub fn Memory.spend(edit self, bytes: i128) fails TooLarge {
+  @check(bytes)
+  @left -= Int(bytes)
+}
