@@ -32,7 +32,7 @@ pub fn Shuffler.test_motifs_with<T, E>(
   @check_motifs(motifs)
 
   var allowed = @memory_besides_draws()
-  matcher = Matcher.new(@in_labels(motifs, edit allowed), edit allowed)
+  matcher = Matcher.new(@in_labels(motifs, edit allowed), @alphabet.size + 1, edit allowed)
   sample = @sample(rounds, below, allowed, (take member, edit tally, edit _) => {
     matcher.count(member, @circular, edit tally)
   })

@@ -6,25 +6,39 @@ import ./tally { Tally }
 
 const bytes_per_node = 12 + bytes_per_pair
 
+// This is 4 MB. A larger table would be slow to fill, and to read.
+const default_table_size = 1 << 20
+
 // A node stands for the start of some motif, and node 0 for nothing yet. `fallback` is the longest
 // other node that it ends in, and `motif` is the longest whole motif that it ends in.
 type Node { fallback: u32, motif: u32? }
 
 // `numbers` has a number for each motif that was named, and equal motifs share one. `endings` has,
 // for each number, the longest other motif that it ends in.
+//
+// `steps` has the node after each label, for as many of the shortest nodes as fit. A pass spends
+// most of its time at those, and searching for each step would slow it down when motifs are many.
 pub type Matcher {
   pub readonly numbers: List<u32>,
   nodes: List<Node> = [Node { fallback: 0, motif: none }],
   children: Map<(u32, u32), u32> = Map(),
   endings: List<u32?> = [],
   longest: Size = 0,
+  label_count: Size,
+  steps: List<u32> = [],
 }
 
-pub fn Matcher.new(motifs: [List<u32>], edit memory: Memory) -> Matcher fails TooLarge {
+// Every label in a motif or a sequence has to be below `label_count`.
+pub fn Matcher.new(
+  motifs: [List<u32>],
+  label_count: Size,
+  edit memory: Memory,
+  table_size: Size = default_table_size,
+) -> Matcher fails TooLarge {
   require every motif in motifs { motif.size > 0 }
 
   memory.spend(motifs.size * bytes_per_motif)
-  var matcher = Matcher { numbers: List.filled(motifs.size, u32(0)) }
+  var matcher = Matcher { numbers: List.filled(motifs.size, u32(0)), label_count }
   var reached = List.filled(motifs.size, u32(0)), unfinished = List.filled_by(motifs.size, at => at)
 
   // All the motifs grow in step, since a node is made from the shorter ones that it ends in.
@@ -36,6 +50,10 @@ pub fn Matcher.new(motifs: [List<u32>], edit memory: Memory) -> Matcher fails To
 
     matcher.longest += 1
     unfinished.retain(at => motifs[at].size > matcher.longest)
+  }
+
+  for at in 0..min(matcher.nodes.size * label_count, table_size) {
+    matcher.steps.push(matcher.after(u32(at / label_count), u32(at % label_count)))
   }
 
   matcher
@@ -67,6 +85,7 @@ pub fn Matcher.motif_count(self) -> Size { @endings.size }
 fn Matcher.after(self, node: u32, symbol: u32) -> u32 {
   var start = node
   loop {
+    if @steps.get(start * @label_count + symbol) is some(next) { return next }
     if @children.get((start, symbol)) is some(next) { return next }
     if start == 0 { return 0 }
     start = @nodes[start].fallback

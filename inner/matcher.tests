@@ -13,7 +13,7 @@ test "motifs that overlap, repeat and end in each other are all counted" (seed: 
     List.filled_by(rng.between(1, 7), _ => u32(rng.below(kinds)))
   })
 
-  matcher = Matcher.new(motifs, edit memory)
+  matcher = Matcher.new(motifs, kinds, edit memory, table_size: each(0, 7, 1_000))
   expect matcher.motif_count() == Set.of(motifs).size
   for circular in [false, true, false, true] {
     symbols = List.filled_by(rng.between(7, 40), _ => u32(rng.below(kinds)))
@@ -29,9 +29,10 @@ test "motifs that overlap, repeat and end in each other are all counted" (seed: 
 
 test "long motifs are refused for their memory, but pay only once for what they share" {
   var memory = Memory.new(bytes: 100_000)
-  _ = Matcher.new(List.filled(10, List.filled(1_000, u32(0))), edit memory)
+  _ = Matcher.new(List.filled(10, List.filled(1_000, u32(0))), 10, edit memory)
   expect Matcher.new(
     List.filled_by(10, at => List.filled(1_000, u32(at))),
+    10,
     edit memory,
   ) fails TooLarge {}
 }
