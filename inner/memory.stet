@@ -14,7 +14,7 @@ TooLarge is Shown {
   }
 }
 
-pub type Memory { left: Size }
+pub unique type Memory { left: Size }
 
 // Tests pass fewer `bytes`, to reach the end of the memory without using gigabytes.
 pub fn Memory.new(bytes: Size = 2_000_000_000) -> Memory { Memory { left: bytes } }
