@@ -1,7 +1,7 @@
 // Is "search, item, cart" a real habit in this shop's log, or is it only common because its two
 // pairs are? Compare the log with shuffles that have the same pairs.
 
-import fragments { CountOutOfReach, Shuffler }
+import fragments { CountOutOfReach, MotifRow, Shuffler }
 import random
 
 // A full stop ends each visit.
@@ -14,12 +14,6 @@ const log = """
 
 const rounds = 999
 
-fn occurrences(events: [Text], motif: [Text]) -> Int {
-  var found = 0
-  for at in 0..events.size { found += Int(events[at..].starts_with(motif)) }
-  found
-}
-
 fn events_in(text: Str) -> List<Text> { text.words().map(word => "{word}") }
 
 // A long log may have too many different pairs to count, and can be tested all the same.
@@ -28,24 +22,36 @@ fn how_many(shuffler: Shuffler<Text>) -> Text {
   "{count}"
 }
 
+// Several motifs are tried, so only the adjusted p can be trusted.
+fn stands_out(row: MotifRow<Text>) -> Bool { row.adjusted_p <= 0.01 }
+
+fn describe(row: MotifRow<Text>) -> Text {
+  verdict = if not row.has_varied {
+    "no shuffle changed it"
+  } else if not stands_out(row) {
+    "its pairs explain it"
+  } else if F64(row.count) > row.mean {
+    "more than its pairs explain"
+  } else {
+    "less than its pairs explain"
+  }
+
+  "{row.motif.join(" ")}: {row.count} times, mean {row.mean.to_fixed(1)}, "
+    + "adjusted p = {row.adjusted_p.to_fixed(3)}, {verdict}"
+}
+
 fn main() {
-  events = events_in(log)
-  shuffler = Shuffler<Text>.new(events, 2, separators: ["."])
+  shuffler = Shuffler<Text>.new(events_in(log), 2, separators: ["."])
   Console.print("{how_many(shuffler)} logs have the same pairs in each visit.")
 
   var rng = random.new(2027)
-  for name in ["search item cart", "home search item", "cart home deals"] {
-    motif = events_in(name)
-    observed = occurrences(events, motif)
+  motifs = ["search item cart", "home search item", "cart home deals"].map(name => events_in(name))
+  named = shuffler.test_motifs(motifs, rounds, edit rng)
+  Console.print("{named.frozen} of the {named.symbols} events are frozen.")
+  for row in named.rows() { Console.print(describe(row)) }
 
-    // The log itself counts as one more shuffle, so p is never 0.
-    var as_often = 1
-    for _ in 0..rounds {
-      if occurrences(shuffler.draw(edit rng), motif) >= observed { as_often += 1 }
-    }
-
-    p = F64(as_often) / F64(rounds + 1)
-    verdict = if p < 0.01 { "more than its pairs explain" } else { "its pairs explain it" }
-    Console.print("{name}: {observed} times, p = {p.to_fixed(3)}, {verdict}")
-  }
+  rng = random.new(2027)
+  survey = shuffler.survey(3, rounds, edit rng)
+  Console.print("Of all {survey.row_count()} triples, these stand out:")
+  for row in survey.rows().filter(stands_out) { Console.print(describe(row)) }
 }
