@@ -132,6 +132,9 @@ pub type Shuffler<T: Key + Copy + Owned> {
   labeled: ProofOnly<Request<u32>>,
 }
   claim rules.is_spelling(@labeled, @alphabet, @request) and @shape.serves(@labeled)
+  claim @size == @request.symbols.size
+    and @length == @request.length
+    and @circular == @request.circular
 
 // A ring that has a separator is a line, once it's turned left by `turn` to start with one.
 type Shape = only_original | line(Line, turn: Size) | ring(Ring)
@@ -152,6 +155,10 @@ pub fn Shuffler.new(
   claim fails == (length < 1 or symbols.size > max_symbols)
   claim if succeeds {
     identical(result.request, request_for(symbols, length, separators, circular))
+  }
+
+  claim if succeeds {
+    every symbol: T { result.is_separator(symbol) == separators.has(symbol) }
   }
 
   if length < 1 { fail :length_below_one(length) }
@@ -279,6 +286,9 @@ pub spec fn request_for<T: Key + Copy + Owned>(
 ) -> Request<T> {
   Request { symbols, length, fixed: symbols.map(symbol => separators.has(symbol)), circular }
 }
+
+// The symbol was declared as a separator, whether or not the sequence has it.
+pub spec fn Shuffler.is_separator(self, symbol: T) -> Bool { @separators.has(symbol) }
 
 // Every fragment of up to `length` symbols occurs as often in one as in the other.
 pub spec fn has_same_fragments<T: Key + Copy + Owned>(a: [T], b: [T], length: Int) -> Bool {

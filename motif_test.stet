@@ -18,6 +18,9 @@ pub fn Shuffler.test_motifs(
   rounds: Int,
   edit rng: random.Rng,
 ) -> MotifReport<T> fails InvalidInput | OnlyOriginal | TestTooLarge uses nothing {
+  claim (fails InvalidInput) == not @is_valid_test(motifs, rounds)
+  claim (fails OnlyOriginal) == (@is_valid_test(motifs, rounds) and @has_only_original())
+
   @test_motifs_with(motifs, rounds, n => rng.below(n))
 }
 
@@ -28,6 +31,9 @@ pub fn Shuffler.test_motifs_with<T, E>(
   rounds: Int,
   below: fn(Int) -> Int fails E,
 ) -> MotifReport<T> fails InvalidInput | OnlyOriginal | TestTooLarge | E uses nothing {
+  claim (fails InvalidInput) == not @is_valid_test(motifs, rounds)
+  claim (fails OnlyOriginal) == (@is_valid_test(motifs, rounds) and @has_only_original())
+
   if rounds < 1 { fail InvalidInput.no_rounds(rounds) }
   @check_motifs(motifs)
 
@@ -44,6 +50,9 @@ pub fn Shuffler.test_motifs_with<T, E>(
 // draws. The report has the highest score first, and ties in the order that they first occur.
 pub fn Shuffler.survey(self, size: Int, rounds: Int, edit rng: random.Rng) -> MotifReport<T>
     fails InvalidInput | OnlyOriginal | TestTooLarge uses nothing {
+  claim (fails InvalidInput) == not @is_valid_survey(size, rounds)
+  claim (fails OnlyOriginal) == (@is_valid_survey(size, rounds) and @has_only_original())
+
   @survey_with(size, rounds, n => rng.below(n))
 }
 
@@ -54,6 +63,9 @@ pub fn Shuffler.survey_with<T, E>(
   rounds: Int,
   below: fn(Int) -> Int fails E,
 ) -> MotifReport<T> fails InvalidInput | OnlyOriginal | TestTooLarge | E uses nothing {
+  claim (fails InvalidInput) == not @is_valid_survey(size, rounds)
+  claim (fails OnlyOriginal) == (@is_valid_survey(size, rounds) and @has_only_original())
+
   if rounds < 1 { fail InvalidInput.no_rounds(rounds) }
   if size <= @length { fail InvalidInput.survey_too_short(size, @length) }
 
@@ -122,6 +134,8 @@ fn Shuffler.check_motifs(self, motifs: [List<T>]) fails InvalidInput {
 }
 
 fn Shuffler.original_labels(self) -> List<u32> fails OnlyOriginal {
+  claim if succeeds { result == @labeled.symbols }
+
   match @shape {
     :only_original => fail OnlyOriginal {}
     :ring(ring) => ring.original
@@ -153,4 +167,16 @@ fn Shuffler.in_labels(self, motifs: [List<T>], edit allowed: Memory) -> List<Lis
   motifs.map(motif => {
     if motif.size > @size { [lacking] } else { motif.map(symbol => labels_by_symbol[symbol]) }
   })
+}
+
+// The rest is for proofs.
+
+pub spec fn Shuffler.is_valid_test(self, motifs: [List<T>], rounds: Int) -> Bool {
+  rounds >= 1 and motifs.size >= 1 and every motif in motifs {
+    motif.size > @request.length and every symbol in motif { not @is_separator(symbol) }
+  }
+}
+
+pub spec fn Shuffler.is_valid_survey(self, size: Int, rounds: Int) -> Bool {
+  rounds >= 1 and size > @request.length
 }

@@ -9,6 +9,8 @@ pub data Score { numerator: i128, denominator: i128 }
 pub const zero = Score { numerator: 0, denominator: 1 }
 
 pub fn Score.is_above(self, other: Score) -> Bool {
+  claim result == (@numerator * other.denominator > other.numerator * @denominator)
+
   if @numerator.checked_mul(other.denominator) is some(left)
       and other.numerator.checked_mul(@denominator) is some(right) {
     return left > right

@@ -75,6 +75,7 @@ pub fn Survey.spell(self, motif: u32) -> List<u32> {
   symbols
 }
 
+// allow(may-not-terminate): each call has one level fewer, and there are at most 63.
 fn spell_into(edit symbols: [u32], levels: [Level], label: u32) {
   level = levels.last() else {
     symbols[0] = label
