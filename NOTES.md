@@ -44,7 +44,7 @@ None.
 - A test checks its request first, then whether there's only the original, and then its memory. Of
   several faults in a request, it reports the rounds, and then the first motif that has one.
 - A motif that holds a declared separator is invalid, even if the sequence lacks that separator.
-- A survey that finds no motif, such as one longer than every stretch, has no rows, and doesn't fail.
+- A survey that finds no motif, such as one longer than every stretch, succeeds with no rows.
 - A survey reads each ring from where the original or the draw starts, and an occurrence is where
   its first symbol is.
 - Naming a motif twice, or one that never varies, changes no other row.
