@@ -1,7 +1,12 @@
 # Notes
 
 ## Open questions about the spec
-None.
+- Should a least count change a survey's adjusted p? Its ticket says that the survey "covers only"
+  the motifs that are left, and its cases give no adjusted p. But those motifs are picked by the
+  original's own counts, so adjusting for them alone would break rule 9. For now, each row keeps
+  the adjusted p that it has in the whole survey. Holding each round to the least count by its own
+  counts would keep rule 9 too, and could give a smaller p, but only for a least count that was
+  chosen before looking.
 
 ## Rules that must always hold
 1. Every fragment up to the chosen length occurs in a shuffle exactly as often as in my original.
@@ -18,6 +23,9 @@ None.
    adjusted p of 0.05 or less is at most 0.05, and likewise at every level.
 10. Every figure in a motif test's report is what I'd get by hand from the same draws.
 11. The same sequence, settings, request and random numbers give the same report, in the same order.
+12. With a least count of 1 or more, I get one row for each motif of that size that occurs at least
+    that often in my original, and no others.
+13. A survey that gives no least count has the same report as before there were least counts.
 
 ## Other rules
 - The original is one of the shuffles. It's counted, and when there are others it's drawn as often
@@ -42,9 +50,12 @@ None.
 - A motif test's rounds are exactly the shuffles that so many draws in a row would give. It uses no
   other random numbers, and makes those draws even if no motif can occur.
 - A test checks its request first, then whether there's only the original, and then its memory. Of
-  several faults in a request, it reports the rounds, and then the first motif that has one.
+  several faults in a request, it reports the rounds, and then the first motif that has one. For a
+  survey, it's the rounds, then the size, and then a negative least count.
 - A motif that holds a declared separator is invalid, even if the sequence lacks that separator.
 - A survey that finds no motif, such as one longer than every stretch, succeeds with no rows.
+- A least count only leaves rows out, even all of them. The other rows keep their order and every
+  figure, and the draws, the frozen symbols and the memory that's needed don't depend on it.
 - A survey reads each ring from where the original or the draw starts, and an occurrence is where
   its first symbol is.
 - Naming a motif twice, or one that never varies, changes no other row.
