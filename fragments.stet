@@ -38,6 +38,7 @@ pub type InvalidInput =
   | separator_in_motif(at: Int)
   | motif_too_short(at: Int, size: Int, length: Int)
   | survey_too_short(size: Int, length: Int)
+  | negative_least_count(Int)
 
 InvalidInput is Shown {
   fn text(self) -> Text {
@@ -52,6 +53,7 @@ InvalidInput is Shown {
           + "{length}"
       :survey_too_short(size, length) =>
         "the survey's size is {size}, but has to be longer than the fragment length, {length}"
+      :negative_least_count(least) => "the least count is {least}, but can't be negative"
     }
   }
 }

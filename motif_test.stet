@@ -48,12 +48,21 @@ pub fn Shuffler.test_motifs_with<T, E>(
 
 // Tests every motif of `size` symbols that occurs in the original or in any of the next `rounds`
 // draws. The report has the highest score first, and ties in the order that they first occur.
-pub fn Shuffler.survey(self, size: Int, rounds: Int, edit rng: random.Rng) -> MotifReport<T>
-    fails InvalidInput | OnlyOriginal | TestTooLarge uses nothing {
-  claim (fails InvalidInput) == not @is_valid_survey(size, rounds)
-  claim (fails OnlyOriginal) == (@is_valid_survey(size, rounds) and @has_only_original())
+//
+// It leaves out the motifs that the original has fewer than `least_count` times. The other rows
+// are the same as without that, so their adjusted p still allows for every motif.
+pub fn Shuffler.survey(
+  self,
+  size: Int,
+  rounds: Int,
+  edit rng: random.Rng,
+  least_count: Int = 0,
+) -> MotifReport<T> fails InvalidInput | OnlyOriginal | TestTooLarge uses nothing {
+  spec is_valid = @is_valid_survey(size, rounds) and least_count >= 0
+  claim (fails InvalidInput) == not is_valid
+  claim (fails OnlyOriginal) == (is_valid and @has_only_original())
 
-  @survey_with(size, rounds, n => rng.below(n))
+  @survey_with(size, rounds, n => rng.below(n), least_count)
 }
 
 // Like `survey`, with your own random numbers, as in `draw_with`.
@@ -62,12 +71,15 @@ pub fn Shuffler.survey_with<T, E>(
   size: Int,
   rounds: Int,
   below: fn(Int) -> Int fails E,
+  least_count: Int = 0,
 ) -> MotifReport<T> fails InvalidInput | OnlyOriginal | TestTooLarge | E uses nothing {
-  claim (fails InvalidInput) == not @is_valid_survey(size, rounds)
-  claim (fails OnlyOriginal) == (@is_valid_survey(size, rounds) and @has_only_original())
+  spec is_valid = @is_valid_survey(size, rounds) and least_count >= 0
+  claim (fails InvalidInput) == not is_valid
+  claim (fails OnlyOriginal) == (is_valid and @has_only_original())
 
   if rounds < 1 { fail InvalidInput.no_rounds(rounds) }
   if size <= @length { fail InvalidInput.survey_too_short(size, @length) }
+  if least_count < 0 { fail InvalidInput.negative_least_count(least_count) }
 
   is_separator = @separator_labels()
   var survey = Survey.new(size)
@@ -80,7 +92,8 @@ pub fn Shuffler.survey_with<T, E>(
     },
   )
 
-  figures = sample.figures(survey.motif_count())
+  var figures = sample.figures(survey.motif_count())
+  figures.leave_out_rare(least_count)
   @report(:surveyed(survey, @alphabet), figures)
 }
 

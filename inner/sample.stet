@@ -66,6 +66,15 @@ pub fn Sample.figures(self, motif_count: Size) -> Figures {
   Figures { summaries, ranking, reached }
 }
 
+// Takes out of the ranking the motifs that the original has fewer than `least_count` times.
+//
+// They still count in the members' peaks. Motifs that are picked for being common in the original
+// tend to score higher there than in the rounds, so peaks among those alone would raise false
+// alarms.
+pub fn Figures.leave_out_rare(edit self, least_count: Int) {
+  @ranking.retain(motif => @summaries[motif].observed >= least_count)
+}
+
 fn Sample.summaries(self, motif_count: Size) -> List<Summary> {
   var summaries = List.filled(motif_count, Summary.new(0))
   for hit in @member(0) { summaries[hit.motif] = Summary.new(hit.count) }

@@ -12,7 +12,7 @@ const log = """
 
 fn events_in(text: Str) -> List<Text> { text.words().map(word => "{word}") }
 
-fn shop() -> Shuffler<Text> { Shuffler<Text>.new(events_in(log), 2, separators: ["."]) }
+pub fn shop() -> Shuffler<Text> { Shuffler<Text>.new(events_in(log), 2, separators: ["."]) }
 
 fn figures<T: Owned>(row: MotifRow<T>) -> Text {
   "{row.count}, {row.mean}, {row.lowest}, {row.highest}, {row.p_more}, {row.p_less}, "
