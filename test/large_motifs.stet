@@ -20,17 +20,31 @@ fn check_time(name: Str, start: MonotonicTime) {
   if Clock.monotonic() - start > 60s { fail Mismatch { what: "{name}: it took over a minute" } }
 }
 
+fn counts_in(symbols: [Int], size: Size) -> Map<List<Int>, Int> {
+  var counts = Map<List<Int>, Int>()
+  for at in 0..=symbols.size - size { counts.increment(symbols[at..at + size]) }
+  counts
+}
+
 fn check_rows(name: Str, report: MotifReport<Int>, rows: Int, symbols: [Int], size: Size) {
   if report.row_count() != rows {
     fail Mismatch { what: "{name}: there are {report.row_count()} rows" }
   }
 
-  var counts = Map<List<Int>, Int>()
-  for at in 0..=symbols.size - size { counts.increment(symbols[at..at + size]) }
+  counts = counts_in(symbols, size)
   for row in report.rows() {
     if row.count != (counts.get(row.motif) else 0) {
       fail Mismatch { what: "{name}: {row.motif} doesn't occur {row.count} times" }
     }
+  }
+}
+
+// The report has to have a row for each motif that occurs so often, and no others.
+fn check_common(name: Str, report: MotifReport<Int>, symbols: [Int], size: Size, least: Int) {
+  common = Set.of(counts_in(symbols, size).filter((_, count) => count >= least).keys())
+  check_rows(name, report, common.size, symbols, size)
+  if Set.of(report.rows().map(row => row.motif)) != common {
+    fail Mismatch { what: "{name}: the wrong motifs were left" }
   }
 }
 
@@ -69,7 +83,17 @@ fn check_words() {
   check_refused("a survey of words", shuffler, size: 3, rounds: 999)
 }
 
+fn check_common_words() {
+  words = million(:words)
+  var rng = random.new(2)
+  start = Clock.monotonic()
+  report = Shuffler<Int>.new(words, 2, [separator]).survey(3, 3, edit rng, least_count: 3)
+  check_time("common words", start)
+  check_common("common words", report, words, size: 3, least: 3)
+}
+
 fn main() {
   check_dna()
   check_words()
+  check_common_words()
 }

@@ -75,6 +75,12 @@ fn Case.rows(self, sample: [List<u8>], motifs: [List<u8>]) -> List<(MotifRow<u8>
   })
 }
 
+fn Case.survey_rows(self, sample: [List<u8>], size: Size) -> List<(MotifRow<u8>, Square)> {
+  var rows = @rows(sample, Set.of(sample.flat_map(word => @occurrences(word, size))).keys())
+  rows.sort_with((a, b) => not is_at_least(b.1, a.1))
+  rows
+}
+
 fn Case.frozen(self) -> Int {
   turn = if @circular { @word.find('|') else return 0 } else { 0 }
   turned = concat([@word[turn..], @word[..turn]])
@@ -119,10 +125,27 @@ test "a survey gets the motifs, the order and the figures that it would by hand"
     return
   }
 
-  var rows = case.rows(sample, Set.of(sample.flat_map(word => case.occurrences(word, size))).keys())
-  rows.sort_with((a, b) => not is_at_least(b.1, a.1))
+  rows = case.survey_rows(sample, size)
   case.agrees(case.shuffler().survey(size, case.rounds, edit first), rows)
   case.agrees(case.shuffler().survey_with(size, case.rounds, n => second.below(n)), rows)
+  expect [first.next(), second.next()] == [rng.next(); 2]
+}
+
+test "a least count leaves the rows that it would by hand" (seed: u64) {
+  var rng = random.new(seed)
+  case = random_case(edit rng)
+  (size, least) = (case.length + rng.between(1, 3), rng.below(5))
+  var first = copy rng, second = copy rng
+  sample = case.sample(edit rng) catch OnlyOriginal(_) {
+    expect case.shuffler().survey(size, case.rounds, edit first, least) fails OnlyOriginal {}
+    return
+  }
+
+  in_original = case.occurrences(case.word, size)
+  var rows = case.survey_rows(sample, size)
+  rows.retain(((row, _)) => in_original.count(found => found == row.motif) >= least)
+  case.agrees(case.shuffler().survey(size, case.rounds, edit first, least), rows)
+  case.agrees(case.shuffler().survey_with(size, case.rounds, n => second.below(n), least), rows)
   expect [first.next(), second.next()] == [rng.next(); 2]
 }
 

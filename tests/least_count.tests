@@ -90,3 +90,16 @@ test "a least count doesn't lift the memory limit" {
   expect shop()
     .survey(3, each(100_000_000, 500_000_000), edit rng, least_count: 9) fails TestTooLarge {}
 }
+
+// Adjusting for only the motifs that are left would give 270 alarms at a least count of 3.
+test "a least count doesn't make false alarms more common" {
+  (least_count, expected) = each((0, 43), (1, 43), (2, 43), (3, 43), (4, 35))
+  var rng = random.new(7), alarms = 0
+  shuffler = Shuffler<u8>.new("she sells sea shells by the sea shore", 1)
+  for _ in 0..1_000 {
+    report = Shuffler<u8>.new(shuffler.draw(edit rng), 1).survey(2, 19, edit rng, least_count)
+    alarms += Int(report.rows().any(row => row.adjusted_p <= 0.05))
+  }
+
+  expect alarms == expected  // About 50 are allowed, and these are what the seed gives.
+}
