@@ -61,6 +61,11 @@ pub fn Shuffler.survey(
   spec is_valid = @is_valid_survey(size, rounds) and least_count >= 0
   claim (fails InvalidInput) == not is_valid
   claim (fails OnlyOriginal) == (is_valid and @has_only_original())
+  claim if succeeds {
+    every at in 0..result.row_count() {
+      if result.row(at) returns row { row.count >= least_count }
+    }
+  }
 
   @survey_with(size, rounds, n => rng.below(n), least_count)
 }
@@ -76,6 +81,11 @@ pub fn Shuffler.survey_with<T, E>(
   spec is_valid = @is_valid_survey(size, rounds) and least_count >= 0
   claim (fails InvalidInput) == not is_valid
   claim (fails OnlyOriginal) == (is_valid and @has_only_original())
+  claim if succeeds {
+    every at in 0..result.row_count() {
+      if result.row(at) returns row { row.count >= least_count }
+    }
+  }
 
   if rounds < 1 { fail InvalidInput.no_rounds(rounds) }
   if size <= @length { fail InvalidInput.survey_too_short(size, @length) }
