@@ -39,3 +39,37 @@ For the owner to decide. These are known gaps, which could still hurt a user:
 4. **`shuffle_text` parts a letter from its combining accent.** At length 1, "e\u{301}a\u{300}" came
    back with both accents first. It's documented to shuffle Chars, but a user with such text has to
    know to split it into whole characters and call `shuffle`.
+
+## 2027-01-07, at cf2aaf6
+**No bug found.** This review looked where the one above didn't, again from separate programs.
+
+What was tried:
+- **Older versions.** 40,000 random lines and rings, with and without separators, got the same
+  verdicts, counts and seeded draws as at 549dae7, 3700f68 and c0f35ce. Their 1.3 million survey
+  rows are the same as at c0f35ce, before there were least counts.
+- **Other symbols.** Optionals (with `none` as a separator), tuples, lists, variants, records, Nats,
+  i128s, Decimals, Durations and odd Texts got the same counts, draws and reports as Ints, in a
+  caller's release too. Also 64 tasks on one Shuffler, and a `below` that draws from it.
+- **Odds in long lines.** The first and last four symbols of twelve lines of 300 or 1,000 symbols,
+  at 1.5 million draws each, against exact odds from the BEST theorem. Also the odds of each
+  rotation of nine rings' shuffles. There was no sign of bias.
+- **What a step costs.** For ten shapes, from bands to hubs and dense graphs, the least limit that
+  gives the count came to 190 to 340 s for each 10^12 steps, as NOTES.md allows. A million symbols
+  in many stretches were refused within 3 s, or took up to 148 s in the counts that were let finish.
+  A count of 20 million digits took 13 s to print.
+- **Named motifs.** Up to 6 million motifs, one of 600,000 symbols, and 1,000 that each end in the
+  one before. A thousand took at most 1.3 times as long as one. 490 million rounds took 1.9 GB.
+
+For the owner to decide. Both go further than README.md's warnings would lead a user to expect:
+1. **A slow draw needs only a few different symbols, if the sequence lingers far from its end.** Take
+   0, 1, … 999, then "1000, 1001" 500,000 times, then 1002, … 1999, 0, 1999, … 0. That's a million
+   symbols, and 2,000 different ones. At length 2 with seed 1, a survey of size 3 with 19 rounds took
+   129 s. Without the way back it took 1 s. With ten times as long a stay, one draw took 59 s.
+   README.md only warns of going out "through very many distinct fragments". This adds to the first
+   gap above, though the noisy ramps with long stays that were tried took under 2 s a draw.
+2. **The 2 GB limit doesn't hold for named motifs of large symbols.** 300,000 random motifs of 100
+   symbols, out of 1,000 different ones, were tested against 10,000 symbols at length 1 with 9
+   rounds. Beyond the caller's own memory, that took 1.4 GB with Ints, 2.4 GB with short Texts and
+   4.9 GB with `[Int; 16]`, and none was refused. README.md leaves out "whatever your symbols own",
+   but an array owns nothing, and NOTES.md's rule has no exception. The excess is about as much as
+   the caller's motifs already take.
