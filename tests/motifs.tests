@@ -87,6 +87,13 @@ test "a ring's motifs run on past its end, but not round it twice" {
   expect report.rows().map(row => row.has_varied) == [true, true, true, false, false]
 }
 
+test "a row has the motif that was named, even one that can't occur" {
+  motifs = "axy ayx abc axy ababcacbcz"
+  rows = tested(Shuffler<u8>.new("ababcacbc", 2), motifs, rounds: 19).rows().list()
+  expect rows.map(row => row.motif.utf8_lossy()).join(" ") == motifs
+  expect rows.map(row => row.count) == [0, 0, 1, 0, 0]
+}
+
 test "a pinned ring's motifs run on past its end, and a line's don't" {
   ring = tested(Shuffler<u8>.new("abab.aa", 1, ".", circular: true), "aaa bb")
   expect figures(ring.row(0)) == "1, 0.72, 0, 2, 0.59, 0.87, 1"
