@@ -26,6 +26,8 @@
 12. With a least count of 1 or more, I get one row for each motif of that size that occurs at least
     that often in my original, and no others.
 13. A survey that gives no least count has the same report as before there were least counts.
+14. A motif test keeps to its memory limit however large my symbols are, apart from a copy or two of
+    each different one.
 
 ## Other rules
 - The original is one of the shuffles. It's counted, and when there are others it's drawn as often

@@ -16,6 +16,7 @@ import ./inner/line { Line, separator_places }
 import ./inner/makeup
 import ./inner/matcher { Matcher }
 import ./inner/memory { Memory }
+import ./inner/named { Named }
 import ./inner/report
 import ./inner/ring { Ring }
 import ./inner/rules

@@ -38,12 +38,17 @@ pub fn Shuffler.test_motifs_with<T, E>(
   @check_motifs(motifs)
 
   var allowed = @memory_besides_draws()
-  matcher = Matcher.new(@in_labels(motifs, edit allowed), @alphabet.size + 1, edit allowed)
+  named = Named<T>.new(motifs, edit allowed)
+  matcher = Matcher.new(named.in_labels_of(@alphabet, @size), @alphabet.size + 1, edit allowed)
   sample = @sample(rounds, below, allowed, (take member, edit tally, edit _) => {
     matcher.count(member, @circular, edit tally)
   })
 
-  @report(:named(motifs, matcher.numbers), sample.figures(matcher.motif_count()))
+  @report(
+    named.alphabet(),
+    :named(named.motifs, matcher.numbers),
+    sample.figures(matcher.motif_count()),
+  )
 }
 
 // Tests every motif of `size` symbols that occurs in the original or in any of the next `rounds`
@@ -104,7 +109,7 @@ pub fn Shuffler.survey_with<T, E>(
 
   var figures = sample.figures(survey.motif_count())
   figures.leave_out_rare(least_count)
-  @report(:surveyed(survey, @alphabet), figures)
+  @report(@alphabet, :surveyed(survey), figures)
 }
 
 fn Shuffler.memory_besides_draws(self) -> Memory fails OnlyOriginal | TestTooLarge {
@@ -137,11 +142,16 @@ fn Shuffler.sample<T, E>(
   sample
 }
 
-fn Shuffler.report(self, take motifs: report.Motifs<T>, take figures: Figures) -> MotifReport<T> {
-  :line(line, _) = @shape else return report.of(@size, frozen: 0, motifs, figures)
+fn Shuffler.report(
+  self,
+  take alphabet: List<T>,
+  take motifs: report.Motifs,
+  take figures: Figures,
+) -> MotifReport<T> {
+  :line(line, _) = @shape else return report.of(@size, frozen: 0, alphabet, motifs, figures)
   is_separator = @separator_labels()
   symbols = line.original.count(label => not is_separator[label])
-  report.of(symbols, symbols - line.movable(), motifs, figures)
+  report.of(symbols, symbols - line.movable(), alphabet, motifs, figures)
 }
 
 fn Shuffler.separator_labels(self) -> List<Bool> {
@@ -168,28 +178,6 @@ fn Shuffler.original_labels(self) -> List<u32> fails OnlyOriginal {
       turned
     }
   }
-}
-
-// A symbol that the sequence lacks gets a label that none of its own have. So does the whole of a
-// motif that's too long, which could otherwise go round a ring twice.
-fn Shuffler.in_labels(self, motifs: [List<T>], edit allowed: Memory) -> List<List<u32>>
-    fails TestTooLarge {
-  lacking = u32(@alphabet.size)
-  var labels_by_symbol = Map<T, u32>()
-  for motif in motifs {
-    allowed.spend(80 + 12 * motif.size)  // This is for its labels, and the report's copy.
-    for symbol in motif {
-      if labels_by_symbol.put(symbol, lacking) is none { allowed.spend(memory.bytes_per_pair) }
-    }
-  }
-
-  for label, symbol in @alphabet {
-    if edit labels_by_symbol.get(symbol) is some(known) { known = u32(label) }
-  }
-
-  motifs.map(motif => {
-    if motif.size > @size { [lacking] } else { motif.map(symbol => labels_by_symbol[symbol]) }
-  })
 }
 
 // The rest is for proofs.

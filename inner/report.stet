@@ -24,10 +24,9 @@ pub data Row<T: Owned> {
   adjusted_p: F64,
 }
 
-// Named motifs come with their numbers in the figures. A survey's are spelled from its labels.
-pub type Motifs<T: Owned> =
-  | named(List<List<T>>, numbers: List<u32>)
-  | surveyed(Survey, alphabet: List<T>)
+// The motifs, with each symbol as its position in the report's alphabet. Named ones come with their
+// numbers in the figures.
+pub type Motifs = named(List<List<u32>>, numbers: List<u32>) | surveyed(Survey)
 
 // `symbols` is how many aren't separators. Of those, `frozen` are in a stretch that has no other
 // shuffle, so the test says nothing about them.
@@ -37,39 +36,40 @@ pub type Motifs<T: Owned> =
 pub type Report<T: Copy + Owned> {
   pub readonly symbols: Int,
   pub readonly frozen: Int,
-  motifs: Motifs<T>,
+  alphabet: List<T>,
+  motifs: Motifs,
   figures: Figures,
 }
 
 pub fn of<T: Copy + Owned>(
   symbols: Int,
   frozen: Int,
-  take motifs: Motifs<T>,
+  take alphabet: List<T>,
+  take motifs: Motifs,
   take figures: Figures,
 ) -> Report<T> {
-  Report { symbols, frozen, motifs, figures }
+  Report { symbols, frozen, alphabet, motifs, figures }
 }
 
 pub fn Report.row_count(self) -> Size {
   match @motifs {
     :named(motifs, _) => motifs.size
-    :surveyed(_, _) => @figures.ranking.size
+    :surveyed(_) => @figures.ranking.size
   }
 }
 
 pub fn Report.row(self, at: Int) -> Row<T> {
   require 0 <= at < @row_count()
 
-  (motif, number) = match @motifs {
+  (labels, number) = match @motifs {
     :named(motifs, numbers) => (copy motifs[at], numbers[at])
-    :surveyed(survey, alphabet) =>
-      (survey.spell(@figures.ranking[at]).map(label => alphabet[label]), @figures.ranking[at])
+    :surveyed(survey) => (survey.spell(@figures.ranking[at]), @figures.ranking[at])
   }
 
   summary = @figures.summaries[number]
   members = F64(summary.members)
   Row {
-    motif,
+    motif: labels.map(label => @alphabet[label]),
     count: summary.observed,
     mean: summary.mean(),
     lowest: summary.lowest,
