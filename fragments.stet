@@ -247,6 +247,7 @@ pub fn Shuffler.draw_with<T, E>(self, below: fn(Int) -> Int fails E) -> List<T>
     fails OnlyOriginal | E uses nothing {
   claim (fails OnlyOriginal) == @has_only_original()
   claim if succeeds { @request.allows(result) }
+  claim terminates
 
   shuffled = @draw_labels(below)
   drawn = shuffled.map(label => @alphabet[label])
