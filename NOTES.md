@@ -28,6 +28,9 @@
 13. A survey that gives no least count has the same report as before there were least counts.
 14. A motif test keeps to its memory limit however large my symbols are, apart from a copy or two of
     each different one.
+15. Every draw ends, whatever numbers I give it. It gives up only when truly random numbers would
+    take it that far with a chance below 1 in 2^100, whatever the sequence. That chance is the one
+    exception to rules 2, 3 and 6.
 
 ## Other rules
 - The original is one of the shuffles. It's counted, and when there are others it's drawn as often

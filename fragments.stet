@@ -235,14 +235,15 @@ pub fn Shuffler.count(self, limit: CountLimit? = default_count_limit) -> Nat fai
 pub fn Shuffler.draw(self, edit rng: random.Rng) -> List<T> fails OnlyOriginal {
   claim fails == @has_only_original()
   claim if succeeds { @request.allows(result) }
+  claim terminates
 
   @draw_with(n => rng.below(n))
 }
 
 // Like `draw`, with your own random numbers. `below(n)` has to return one of 0 to n - 1, each
-// equally likely, for any n from 1 to 2^32. Any other answer panics, and numbers that aren't
-// random, such as all zeros, may keep a draw from ending. If `below` fails, the draw fails in the
-// same way.
+// equally likely, for any n from 1 to 2^32. Any other answer panics. So does a draw that goes on
+// for so long that the numbers don't look random, as all zeros may. If `below` fails, the draw
+// fails in the same way.
 pub fn Shuffler.draw_with<T, E>(self, below: fn(Int) -> Int fails E) -> List<T>
     fails OnlyOriginal | E uses nothing {
   claim (fails OnlyOriginal) == @has_only_original()
