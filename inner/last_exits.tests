@@ -1,3 +1,4 @@
+import fragments { max_symbols }
 import random
 import /tests/chances
 
@@ -46,4 +47,58 @@ test "an edge with many copies is last exactly that much more often" {
     ([0, 0], F64(direct) / total),
     ([2, 0], F64(indirect) / total),
   ]))
+}
+
+// Works out, a step at a time, the highest chance that a random walk from some node hasn't reached
+// the end by the end of a try.
+fn LastExits.failed_try_chance(self, overlaps: Overlaps) -> F64 {
+  exits = List.filled_by(overlaps.node_count(), node => @candidates(overlaps, node))
+  var still_out = List.filled_by(exits.size, node => if node == overlaps.end { 0.0 } else { 1.0 })
+  for _ in 0..@steps_per_try {
+    still_out = exits.map(edges => {
+      if edges.is_empty() { return 0.0 }
+      edges.sum(edge => F64(edge.copies) * still_out[edge.target])
+        / edges.sum(edge => F64(edge.copies))
+    })
+  }
+
+  still_out.max_by(chance => chance) else panic("a graph has a node")
+}
+
+// A draw has at most one walk for each symbol, and one ticket for its laps.
+fn seldom_gives_up(overlaps: Overlaps) -> Bool {
+  per_walk = LastExits.of(overlaps).failed_try_chance(overlaps).powi(luck.tries)
+  per_ticket = F64(2).powi(-luck.tries)
+  F64(max_symbols) * per_walk + per_ticket < F64(2).powi(-100)
+}
+
+test "random numbers give up with a chance below 1 in 2^100, in a line or a ring" (seed: u64) {
+  var rng = random.new(seed)
+  (kinds, length) = (rng.between(2, 8), rng.between(2, 3))
+  symbols = List.filled_by(rng.between(3, 24), _ => u32(rng.below(kinds)))
+  expect seldom_gives_up(Overlaps.of_line(symbols, length))
+  expect seldom_gives_up(Overlaps.of_line(symbols + symbols[..length - 1].list(), length).at_hub())
+}
+
+test "they do so too in the shapes whose walks are longest" {
+  // Go out round a loop, linger half way, and come back.
+  (size, stay) = each((3, 0), (30, 0), (4, 200), (12, 100))
+  out = List.filled_by(size, at => u32(at))
+  lingering = out[size / 2..size / 2 + 2].repeat(stay)
+  symbols = out[..size / 2].list() + lingering + out[size / 2..].list() + [0] + out.reversed()
+  expect seldom_gives_up(Overlaps.of_line(symbols, 2))
+}
+
+test "a walk gets every step of every try" {
+  // 1 and 2 lead to each other for a ticket of 0, and to the end, 0, for a ticket of 1.
+  overlaps = Overlaps.of_line([0, 1, 2, 1, 0, 2, 0], 2)
+  last_exits = LastExits.of(overlaps)
+  steps = luck.tries * last_exits.steps_per_try
+  var asked = 0
+  _ = last_exits.draw(overlaps, _ => {
+    asked += 1
+    Int(asked >= steps)
+  })
+
+  expect asked >= steps
 }

@@ -33,3 +33,10 @@ test "a large ticket is drawn from whole pieces, and again if it's just past the
   expect scripted(weights, [2, 0]) == (1, [3, piece])
   expect scripted(weights, [2, 1, 0, 0]) == (0, [3, piece, 3, piece])
 }
+
+test "a ticket gets every one of its tries" {
+  piece = 1 << 32
+  misses: List<Int> = [2, 1]
+  answers = misses.repeat(luck.tries - 1) + [2, 0]
+  expect scripted([u64(piece), u64(piece + 1)], answers).0 == 1
+}

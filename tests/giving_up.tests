@@ -5,6 +5,7 @@ import random
 import runtime
 import sim
 import tasks
+import ./model
 
 const not_random = "the numbers don't look random, so the draw gave up"
 
@@ -60,4 +61,33 @@ test "numbers that aren't random still give a shuffle if the draw can end" {
   shuffler = Shuffler<u8>.new("ababcacbc", 2)
   expect shuffler.draw_with(n => n - 1) == "ababcacbc".bytes
   expect shuffler.draw(edit rng) == "abcabacbc".bytes
+}
+
+test "numbers that repeat a pattern get a shuffle, or are told that they aren't random" (
+  seed: u64,
+) {
+  var rng = random.new(seed)
+  lap = List.filled_by(rng.between(3, 12), _ => "abcd"[rng.below(4)])
+  (word, length, circular) = (lap.repeat(rng.between(1, 3)), rng.between(1, 3), rng.below(2) == 0)
+  pattern = List.filled_by(rng.between(1, 3), _ => rng.below(6))
+  shuffler = Shuffler<u8>.new(word, length, circular: circular)
+  if shuffler.has_only_original() { return }
+
+  sim.allow_panics(1)
+  shuffled = tasks.isolated(() => {
+    var asked = 0
+    shuffler.draw_with(n => {
+      asked += 1
+      pattern[asked % pattern.size] % n
+    })
+  }) catch tasks.StopReport { reason: :panic, .. } {
+    expect runtime.last_stop()?.message == not_random
+    return
+  }
+
+  if circular {
+    expect model.ring_makeup(shuffled, length) == model.ring_makeup(word, length)
+  } else {
+    expect model.makeup(shuffled, length) == model.makeup(word, length)
+  }
 }
