@@ -29,6 +29,11 @@ test "a text is shuffled by characters, and not by bytes" {
   expect seen == Set.of(["é☃·añ", "☃é·añ", "é☃·ña", "☃é·ña"].map(text => "{text}"))
 }
 
+test "a combining accent is a symbol of its own, as published seeds rely on" {
+  var rng = random.new(0)
+  expect shuffle_text("e\u{301}a\u{300}", 1, edit rng) == "\u{300}\u{301}ae"
+}
+
 test "one call says so too when there's only the original" {
   var rng = random.new(1)
   expect shuffle_text("banana", 2, edit rng) fails OnlyOriginal {}

@@ -34,3 +34,8 @@ check() {
 check "type Allowance" "abcabacbc
 no draw
 no survey"
+
+# Each accent is a Char of its own, U+0301 or U+0300, after its letter.
+e=$(printf 'e\314\201')
+a=$(printf 'a\314\200')
+check "unicode.graphemes" "$a$e $e$a"
