@@ -43,6 +43,7 @@
 - A ring's rotations are one shuffle, unless a separator pins it. Then it's compared position by
   position.
 - The way of drawing can't change, even where it's slow, since a published seed has to repeat.
+- `shuffle_text` keeps to Chars for the same reason, though that can part a letter from its accent.
 - The default limit gives any count that takes up to about a minute, and refuses any that would take
   over about ten minutes or 2 GB. For a million symbols, it refuses within about 10 s and 1 GB.
 - The limit is on the whole call, and only on the work that grows with the number of different

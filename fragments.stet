@@ -105,7 +105,8 @@ pub fn shuffle<T: Key + Copy + Owned>(
 }
 
 // Like `shuffle`, with each Char of a text as a symbol, and each Char of `separators` as a
-// separator.
+// separator. A combining accent is a Char of its own, so it can be parted from its letter. To keep
+// whole characters, give `shuffle` the text's `unicode.graphemes`.
 pub fn shuffle_text(
   text: Str,
   length: Int,
