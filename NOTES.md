@@ -1,12 +1,7 @@
 # Notes
 
 ## Open questions about the spec
-- Should a least count change a survey's adjusted p? Its ticket says that the survey "covers only"
-  the motifs that are left, and its cases give no adjusted p. But those motifs are picked by the
-  original's own counts, so adjusting for them alone would break rule 9. For now, each row keeps
-  the adjusted p that it has in the whole survey. Holding each round to the least count by its own
-  counts would keep rule 9 too, and could give a smaller p, but only for a least count that was
-  chosen before looking.
+None.
 
 ## Rules that must always hold
 1. Every fragment up to the chosen length occurs in a shuffle exactly as often as in my original.
@@ -61,10 +56,12 @@
 - A motif that holds a declared separator is invalid, even if the sequence lacks that separator.
 - A survey that finds no motif, such as one longer than every stretch, succeeds with no rows.
 - A least count only leaves rows out, even all of them. The other rows keep their order and every
-  figure, and the draws, the frozen symbols and the memory that's needed don't depend on it.
+  figure, including the whole survey's adjusted p. The draws, the frozen symbols and the memory
+  that's needed don't depend on it.
 - A survey reads each ring from where the original or the draw starts, and an occurrence is where
   its first symbol is.
 - Naming a motif twice, or one that never varies, changes no other row.
 - A test that would need over about 2 GB fails before using that, and the machine plays no part in
-  deciding it. It may have used some of the caller's random numbers by then.
+  deciding it. It may have used some of the caller's random numbers by then. That limit is fixed,
+  and a caller can't raise it.
 - A thousand named motifs take little longer than one.
