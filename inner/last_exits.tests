@@ -1,6 +1,7 @@
 import fragments { max_symbols }
 import random
 import /tests/chances
+import /tests/stubs { Numbers }
 
 fn targets(symbols: [u32], node: Size) -> List<u32> {
   overlaps = Overlaps.of_line(symbols, 2)
@@ -94,11 +95,7 @@ test "a walk gets every step of every try" {
   overlaps = Overlaps.of_line([0, 1, 2, 1, 0, 2, 0], 2)
   last_exits = LastExits.of(overlaps)
   steps = luck.tries * last_exits.steps_per_try
-  var asked = 0
-  _ = last_exits.draw(overlaps, _ => {
-    asked += 1
-    Int(asked >= steps)
-  })
-
-  expect asked >= steps
+  var numbers = Numbers { answers: :lowest, odd_one: (steps, :highest) }
+  _ = last_exits.draw(overlaps, n => numbers.below(n))
+  expect numbers.asked >= steps
 }

@@ -2,42 +2,26 @@
 
 import fragments { Shuffler }
 import random
-import runtime
-import sim
-import tasks
 import ./model
+import ./stubs { Answers, Numbers, outcome_of }
 
 const not_random = "the numbers don't look random, so the draw gave up"
 
 type Call = draw | survey | test_motifs
-type Answer = lowest | highest
 
-type StillAsking {}
-
-// Gives the same answer to every request, and returns the message if the call panics. A built
-// program asks for a million numbers in far less than a second.
-fn panic_of(shuffler: Shuffler<u8>, call: Call, answer: Answer) -> Text? {
-  sim.allow_panics(1)
-  tasks.isolated(() => {
-    var stub = Stub { answer }
+// Returns the message if the call panics. It has to do that within a million numbers, which a built
+// program asks for in far less than a second.
+fn panic_of(shuffler: Shuffler<u8>, call: Call, answers: Answers) -> Text? {
+  outcome = outcome_of(() => {
+    var numbers = Numbers { answers, supply: 1_000_000 }
     match call {
-      :draw => _ = shuffler.draw_with(n => stub.below(n))
-      :survey => _ = shuffler.survey_with(3, 19, n => stub.below(n))
-      :test_motifs => _ = shuffler.test_motifs_with([copy "abc".bytes], 19, n => stub.below(n))
+      :draw => _ = shuffler.draw_with(n => numbers.below(n))
+      :survey => _ = shuffler.survey_with(3, 19, n => numbers.below(n))
+      :test_motifs => _ = shuffler.test_motifs_with([copy "abc".bytes], 19, n => numbers.below(n))
     }
-  }) catch tasks.StopReport { reason: :panic, .. } {
-    return (try runtime.last_stop()).message
-  }
+  })
 
-  none
-}
-
-type Stub { answer: Answer, asked: Int = 0 }
-
-fn Stub.below(edit self, n: Int) -> Int {
-  @asked += 1
-  if @asked > 1_000_000 { fail StillAsking {} }
-  if @answer is :lowest { 0 } else { n - 1 }
+  if outcome is :panicked(message) { message } else { none }
 }
 
 test "a line's draw, survey and motif test give up on zeros" {
@@ -73,21 +57,15 @@ test "numbers that repeat a pattern get a shuffle, or are told that they aren't 
   shuffler = Shuffler<u8>.new(word, length, circular: circular)
   if shuffler.has_only_original() { return }
 
-  sim.allow_panics(1)
-  shuffled = tasks.isolated(() => {
-    var asked = 0
-    shuffler.draw_with(n => {
-      asked += 1
-      pattern[asked % pattern.size] % n
-    })
-  }) catch tasks.StopReport { reason: :panic, .. } {
-    expect runtime.last_stop()?.message == not_random
-    return
-  }
+  outcome = outcome_of(() => {
+    var numbers = Numbers { answers: :pattern(pattern) }
+    shuffler.draw_with(n => numbers.below(n))
+  })
 
-  if circular {
-    expect model.ring_makeup(shuffled, length) == model.ring_makeup(word, length)
-  } else {
-    expect model.makeup(shuffled, length) == model.makeup(word, length)
+  match outcome {
+    :panicked(message) => expect message == not_random
+    :returned(shuffled) if circular =>
+      expect model.ring_makeup(shuffled, length) == model.ring_makeup(word, length)
+    :returned(shuffled) => expect model.makeup(shuffled, length) == model.makeup(word, length)
   }
 }

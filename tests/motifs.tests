@@ -2,6 +2,7 @@
 
 import fragments { InvalidInput, MotifReport, MotifRow, OnlyOriginal, Shuffler, TestTooLarge }
 import random
+import ./stubs { Numbers, seeded }
 
 const log = """
   home search item cart home deals item home search item cart home deals item home pay .
@@ -150,13 +151,9 @@ test "too many rounds are refused for their memory before any is drawn, but afte
 }
 
 test "a survey whose counts won't fit is refused in its first few thousand rounds" {
-  var rng = random.new(1), asked = 0
-  expect shop().survey_with(3, 100_000_000, n => {
-    asked += 1
-    rng.below(n)
-  }) fails TestTooLarge {}
-
-  expect asked < 1_000_000
+  var numbers = Numbers { answers: seeded(1) }
+  expect shop().survey_with(3, 100_000_000, n => numbers.below(n)) fails TestTooLarge {}
+  expect numbers.asked < 1_000_000
   expect "{TestTooLarge {}}".contains("over 2 GB of memory; try fewer rounds")
 }
 

@@ -2,9 +2,7 @@
 
 import fragments { OnlyOriginal, Shuffler, shuffle, shuffle_text }
 import random
-import runtime
-import sim
-import tasks
+import ./stubs { Answers, Numbers, RanOut, outcome_of, seeded }
 
 // Between them, these ask for numbers for a tree, an order of exits, a count of laps and a
 // rotation. The odds of the long ring's laps take more than 32 bits.
@@ -70,31 +68,20 @@ test "a shuffle doesn't depend on how symbols sort or hash, or separators are li
 
 fn renamed(symbol: u8, seed: u64) -> Text { "{u64(symbol) ^ seed}" }
 
-type RanOut { after: Int }
-
-// Returns how many numbers a draw asks for, if they come from this seed.
-fn requests(sample: Sample, seed: Int) -> Int {
-  var rng = random.new(seed), asked = 0
-  _ = sample.shuffler().draw_with(n => {
-    asked += 1
-    rng.below(n)
-  })
-
-  asked
+// Returns how many numbers so many draws ask for, from seed 1.
+fn needed_for(shuffler: Shuffler<u8>, draws: Int) -> Int {
+  var numbers = Numbers { answers: seeded(1) }
+  for _ in 0..draws { _ = shuffler.draw_with(n => numbers.below(n)) }
+  numbers.asked
 }
 
 test "wherever `below` fails, the draw fails in the same way, and asks for nothing more" {
   sample = each(Sample.all)
   shuffler = sample.shuffler()
-  for supply in 0..requests(sample, 1) {
-    var rng = random.new(1), asked = 0
-    expect shuffler.draw_with(n => {
-      asked += 1
-      if asked > supply { fail RanOut { after: supply } }
-      rng.below(n)
-    }) fails RanOut { after: supply }
-
-    expect asked == supply + 1
+  for supply in 0..needed_for(sample.shuffler(), draws: 1) {
+    var numbers = Numbers { answers: seeded(1), supply }
+    expect shuffler.draw_with(n => numbers.below(n)) fails RanOut { after: supply }
+    expect numbers.asked == supply + 1
   }
 
   // The failures left nothing behind.
@@ -107,56 +94,27 @@ test "`below` isn't called when there's only the original" {
   expect shuffler.draw_with(_ => fail RanOut { after: 0 }) fails OnlyOriginal {}
 }
 
-// Answers one request with n or -1, and returns the message if the draw panics.
-fn panic_at(sample: Sample, request: Int, is_too_large: Bool) -> Text? {
-  _ = tasks.isolated(() => {
-    var rng = random.new(1), asked = 0
-    sample.shuffler().draw_with(n => {
-      asked += 1
-      if asked != request { rng.below(n) } else if is_too_large { n } else { -1 }
-    })
-  }) catch tasks.StopReport { reason: :panic, .. } {
-    return (try runtime.last_stop()).message
-  }
-
-  none
-}
-
 test "a number that's just out of range panics, whichever request it answers" {
-  sample = each(Sample.all)
-  is_too_large = each(false, true)
-  last = requests(sample, 1)
-  sim.allow_panics(last)
-  for request in 1..=last {
-    expect panic_at(sample, request, is_too_large)
-      == "`below(n)` returned a number outside 0 to n - 1"
+  shuffler = each(Sample.all).shuffler()
+  wrong = each(Answers.too_low, :too_high)
+  for request in 1..=needed_for(shuffler, draws: 1) {
+    outcome = outcome_of(() => {
+      var numbers = Numbers { answers: seeded(1), odd_one: (request, wrong) }
+      shuffler.draw_with(n => numbers.below(n))
+    })
+
+    expect outcome == :panicked("`below(n)` returned a number outside 0 to n - 1")
   }
 }
 
 test "wherever `below` fails, a motif test fails in the same way, and asks for nothing more" {
   shuffler = each(Sample.line, :pinned_ring, :short_laps).shuffler()
-  var rng = random.new(1), needed = 0
-  for _ in 0..3 {
-    _ = shuffler.draw_with(n => {
-      needed += 1
-      rng.below(n)
-    })
-  }
-
-  for supply in 0..needed {
-    var first = Supply { left: supply }, second = Supply { left: supply }
+  for supply in 0..needed_for(shuffler, draws: 3) {
+    var first = Numbers { answers: seeded(1), supply }, second = copy first
     expect shuffler.test_motifs_with([copy "abc".bytes], 3, n => first.below(n)) fails RanOut { .. }
     expect shuffler.survey_with(3, 3, n => second.below(n)) fails RanOut { .. }
-    expect first.left == -1 and second.left == -1
+    expect first.asked == supply + 1 and second.asked == supply + 1
   }
-}
-
-type Supply { left: Int, rng: random.Rng = random.new(1) }
-
-fn Supply.below(edit self, n: Int) -> Int {
-  @left -= 1
-  if @left < 0 { fail RanOut { after: 0 } }
-  @rng.below(n)
 }
 
 test "a report doesn't depend on how symbols sort or hash" (seed: u64) {
