@@ -3,18 +3,9 @@
 
 import fragments { CountOutOfReach, MotifRow, Shuffler }
 import random
-
-// A full stop ends each visit.
-const log = """
-  home search item cart home deals item home search item cart home deals item home pay .
-  home deals item home search item cart home deals item home search item cart pay .
-  home search item cart home deals item home deals item home search item cart home exit .
-  home deals item home search item cart home search item cart home deals item exit .
-  """
+import ./shop { events_in }
 
 const rounds = 999
-
-fn events_in(text: Str) -> List<Text> { text.words().map(word => "{word}") }
 
 // A long log may have too many different pairs to count, and can be tested all the same.
 fn how_many(shuffler: Shuffler<Text>) -> Text {
@@ -41,7 +32,7 @@ fn describe(row: MotifRow<Text>) -> Text {
 }
 
 fn main() {
-  shuffler = Shuffler<Text>.new(events_in(log), 2, separators: ["."])
+  shuffler = shop.shuffler()
   Console.print("{how_many(shuffler)} logs have the same pairs in each visit.")
 
   var rng = random.new(2027)

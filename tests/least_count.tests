@@ -1,33 +1,18 @@
-// The cases of a survey's least count that its ticket gave, and how it fails.
+// Worked examples of a survey's least count, and how it fails.
 
-import fragments { InvalidInput, MotifReport, MotifRow, OnlyOriginal, Shuffler, TestTooLarge }
+import fragments { InvalidInput, MotifReport, OnlyOriginal, Shuffler, TestTooLarge }
 import random
-import ./motifs { shop }
-
-// The ticket gives no adjusted p.
-fn figures<T: Owned>(row: MotifRow<T>) -> Text {
-  "{row.count}, {row.mean}, {row.lowest}, {row.highest}, {row.p_more}, {row.p_less}"
-}
+import /demo/shop
+import ./reports { event_rows, letter_rows, surveyed }
 
 fn shop_survey(least_count: Int) -> MotifReport<Text> {
   var rng = random.new(2027)
-  shop().survey(3, 999, edit rng, least_count)
-}
-
-fn shop_rows(least_count: Int) -> List<Text> {
-  shop_survey(least_count).rows().map(row => "{row.motif.join(" ")}: {figures(row)}")
-}
-
-// Surveys from seed 1.
-fn rows_of(shuffler: Shuffler<u8>, size: Int, rounds: Int, least_count: Int) -> List<Text> {
-  var rng = random.new(1)
-  report = shuffler.survey(size, rounds, edit rng, least_count)
-  report.rows().map(row => "{row.motif.utf8_lossy()}: {figures(row)}")
+  shop.shuffler().survey(3, 999, edit rng, least_count)
 }
 
 test "a least count of 0 leaves nothing out, and 1 leaves out what only the rounds have" {
   var rng = random.new(2027)
-  whole = shop().survey(3, 999, edit rng).rows().list()
+  whole = shop.shuffler().survey(3, 999, edit rng).rows().list()
   expect whole.size == 18 and shop_survey(0).rows().list() == whole
 
   present = shop_survey(1).rows().list()
@@ -36,23 +21,23 @@ test "a least count of 0 leaves nothing out, and 1 leaves out what only the roun
 }
 
 test "the rows that are left keep their order, and are numbered among themselves" {
-  rows = shop_rows(7)
+  rows = event_rows(shop_survey(7))
   expect rows == [
-    "search item cart: 8, 4.002, 0, 8, 0.001, 1",
-    "deals item home: 7, 3.52, 0, 7, 0.003, 1",
-    "home search item: 8, 8, 8, 8, 1, 1",
-    "item cart home: 7, 7, 7, 7, 1, 1",
-    "home deals item: 8, 8, 8, 8, 1, 1",
+    "search item cart: 8, 4.002, 0, 8, 0.001, 1, 0.004",
+    "deals item home: 7, 3.52, 0, 7, 0.003, 1, 0.009",
+    "home search item: 8, 8, 8, 8, 1, 1, 1",
+    "item cart home: 7, 7, 7, 7, 1, 1, 1",
+    "home deals item: 8, 8, 8, 8, 1, 1, 1",
   ]
 
-  expect shop_rows(8) == [rows[0], rows[2], rows[4]]
   report = shop_survey(8)
+  expect event_rows(report) == [rows[0], rows[2], rows[4]]
   expect report.row_count() == 3 and report.row(2).motif.join(" ") == "home deals item"
 }
 
 test "a survey that leaves out every motif has no rows, and still draws its rounds" {
   var rng = random.new(2027), by_hand = random.new(2027)
-  shuffler = shop()
+  shuffler = shop.shuffler()
   report = shuffler.survey(3, 999, edit rng, least_count: each(9, 1 << 32, Int.max_value()))
   expect report.row_count() == 0 and (report.frozen, report.symbols) == (0, 62)
   for _ in 0..999 { _ = shuffler.draw(edit by_hand) }
@@ -60,34 +45,36 @@ test "a survey that leaves out every motif has no rows, and still draws its roun
 }
 
 test "an occurrence that runs on around a ring counts toward the least count" {
-  expect rows_of(Shuffler<u8>.new("aaabbab", 1, circular: true), 2, 99, least_count: 2) == [
-    "aa: 2, 1.97, 1, 3, 0.76, 0.79",
-    "ab: 2, 2.03, 1, 3, 0.79, 0.76",
-    "ba: 2, 2.03, 1, 3, 0.79, 0.76",
+  ring = surveyed(Shuffler<u8>.new("aaabbab", 1, circular: true), 2, least_count: 2)
+  expect letter_rows(ring) == [
+    "aa: 2, 1.97, 1, 3, 0.76, 0.79, 1",
+    "ab: 2, 2.03, 1, 3, 0.79, 0.76, 1",
+    "ba: 2, 2.03, 1, 3, 0.79, 0.76, 1",
   ]
 
-  pinned = rows_of(Shuffler<u8>.new("abab.aa", 1, ".", circular: true), 2, 99, least_count: 2)
-  expect pinned.map(row => "{row[..2]}") == ["ab", "aa"]
-  expect rows_of(Shuffler<u8>.new("abab.aa", 1, "."), 2, 99, least_count: 2)
-    == ["ab: 2, 1.01, 0, 2, 0.18, 1"]
+  pinned = surveyed(Shuffler<u8>.new("abab.aa", 1, ".", circular: true), 2, least_count: 2)
+  expect pinned.rows().map(row => row.motif.utf8_lossy()) == ["ab", "aa"]
+
+  line = surveyed(Shuffler<u8>.new("abab.aa", 1, "."), 2, least_count: 2)
+  expect letter_rows(line) == ["ab: 2, 1.01, 0, 2, 0.18, 1, 0.49"]
 }
 
 test "a negative least count is refused after the rounds and the size, and before the rest" {
   banana = Shuffler<u8>.new("banana", 2)
-  expect rows_of(banana, 3, 99, least_count: -1) fails :negative_least_count(-1)
-  expect rows_of(banana, 3, 0, least_count: -1) fails :no_rounds(0)
-  expect rows_of(banana, 2, 99, least_count: -1) fails :survey_too_short(2, 2)
-  expect rows_of(banana, 3, 99, least_count: 5) fails OnlyOriginal {}
+  expect surveyed(banana, 3, 99, least_count: -1) fails :negative_least_count(-1)
+  expect surveyed(banana, 3, 0, least_count: -1) fails :no_rounds(0)
+  expect surveyed(banana, 2, 99, least_count: -1) fails :survey_too_short(2, 2)
+  expect surveyed(banana, 3, 99, least_count: 5) fails OnlyOriginal {}
   expect "{InvalidInput.negative_least_count(-1)}" == "the least count is -1, but can't be negative"
 
   rounds = each(99, 500_000_000)
-  expect shop()
+  expect shop.shuffler()
     .survey_with(3, rounds, _ => panic("it drew"), least_count: -7) fails :negative_least_count(-7)
 }
 
 test "a least count doesn't lift the memory limit" {
   var rng = random.new(1)
-  expect shop()
+  expect shop.shuffler()
     .survey(3, each(100_000_000, 500_000_000), edit rng, least_count: 9) fails TestTooLarge {}
 }
 

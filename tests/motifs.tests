@@ -1,40 +1,15 @@
-// The cases of the motif test that its ticket gave, and how it fails.
+// Worked examples of the motif test, and how it fails.
 
-import fragments { InvalidInput, MotifReport, MotifRow, OnlyOriginal, Shuffler, TestTooLarge }
+import fragments { InvalidInput, OnlyOriginal, Shuffler, TestTooLarge }
 import random
+import /demo/shop { events_in }
+import ./reports { event_rows, figures, surveyed, tested }
 import ./stubs { Numbers, seeded }
-
-const log = """
-  home search item cart home deals item home search item cart home deals item home pay .
-  home deals item home search item cart home deals item home search item cart pay .
-  home search item cart home deals item home deals item home search item cart home exit .
-  home deals item home search item cart home search item cart home deals item exit .
-  """
-
-fn events_in(text: Str) -> List<Text> { text.words().map(word => "{word}") }
-
-pub fn shop() -> Shuffler<Text> { Shuffler<Text>.new(events_in(log), 2, separators: ["."]) }
-
-fn figures<T: Owned>(row: MotifRow<T>) -> Text {
-  "{row.count}, {row.mean}, {row.lowest}, {row.highest}, {row.p_more}, {row.p_less}, "
-    + "{row.adjusted_p}"
-}
-
-// Tests the words of `motifs`, from seed 1.
-fn tested(shuffler: Shuffler<u8>, motifs: Str, rounds: Int = 99) -> MotifReport<u8> {
-  var rng = random.new(1)
-  shuffler.test_motifs(motifs.words().map(word => copy word.bytes), rounds, edit rng)
-}
-
-fn surveyed(shuffler: Shuffler<u8>, size: Int, rounds: Int = 99) -> MotifReport<u8> {
-  var rng = random.new(1)
-  shuffler.survey(size, rounds, edit rng)
-}
 
 test "the shop's log has one habit among three named motifs" {
   var rng = random.new(2027), by_hand = random.new(2027)
   motifs = ["search item cart", "home search item", "cart home deals"].map(name => events_in(name))
-  report = shop().test_motifs(motifs, 999, edit rng)
+  report = shop.shuffler().test_motifs(motifs, 999, edit rng)
   expect (report.frozen, report.symbols) == (0, 62)
   expect report.rows().map(row => row.motif) == motifs
   expect report.rows().map(row => figures(row)) == [
@@ -45,16 +20,17 @@ test "the shop's log has one habit among three named motifs" {
 
   expect report.rows().map(row => row.has_varied) == [true, false, true]
   expect report.row(0).score.to_fixed(3) == "2.551" and report.row(1).score == 0.0
-  shuffler = shop()
+  shuffler = shop.shuffler()
   for _ in 0..999 { _ = shuffler.draw(edit by_hand) }
   expect shuffler.draw(edit rng) == shuffler.draw(edit by_hand)
 }
 
 test "a survey of the shop's log has the highest scores first, and ties as they first occur" {
   var rng = random.new(2027)
-  rows = shop().survey(3, 999, edit rng).rows().list()
+  report = shop.shuffler().survey(3, 999, edit rng)
+  rows = report.rows().list()
   expect rows.size == 18
-  expect rows[..4].map(row => "{row.motif.join(" ")}: {figures(row)}") == [
+  expect event_rows(report)[..4] == [
     "search item cart: 8, 4.002, 0, 8, 0.001, 1, 0.004",
     "deals item cart: 0, 3.998, 0, 8, 1, 0.001, 0.004",
     "deals item home: 7, 3.52, 0, 7, 0.003, 1, 0.009",
@@ -152,7 +128,7 @@ test "too many rounds are refused for their memory before any is drawn, but afte
 
 test "a survey whose counts won't fit is refused in its first few thousand rounds" {
   var numbers = Numbers { answers: seeded(1) }
-  expect shop().survey_with(3, 100_000_000, n => numbers.below(n)) fails TestTooLarge {}
+  expect shop.shuffler().survey_with(3, 100_000_000, n => numbers.below(n)) fails TestTooLarge {}
   expect numbers.asked < 1_000_000
   expect "{TestTooLarge {}}".contains("over 2 GB of memory; try fewer rounds")
 }
@@ -169,7 +145,7 @@ test "a refusal says what's invalid" {
 
 test "few shuffles of the shop's log seem to have a habit" {
   var rng = random.new(7), alarms = 0
-  shuffler = shop()
+  shuffler = shop.shuffler()
   for _ in 0..1_000 {
     report = Shuffler<Text>.new(shuffler.draw(edit rng), 2, ["."]).survey(3, 19, edit rng)
     alarms += Int(report.rows().any(row => row.adjusted_p <= 0.05))
