@@ -1,6 +1,7 @@
-// Compares the motif test with the same test done by hand, from its ticket's words and plain draws.
+// Compares the motif test with the same test done by hand, from plain draws and the way that
+// README.md defines each figure.
 
-import fragments { MotifReport, MotifRow, OnlyOriginal, Shuffler }
+import fragments { InvalidInput, MotifReport, MotifRow, OnlyOriginal, Shuffler, TestTooLarge }
 import random
 
 // `|` is the separator.
@@ -40,6 +41,8 @@ fn Case.occurrences(self, word: [u8], size: Size) -> List<List<u8>> {
 // A score's square, as a fraction.
 type Square = (Int, Int)
 
+type Rows = List<(MotifRow<u8>, Square)>
+
 fn square_of(count: Int, counts: [Int]) -> Square {
   (size, total) = (counts.size, counts.sum())
   distances = counts.sum(each_count => (each_count * size - total).pow(2))
@@ -48,7 +51,7 @@ fn square_of(count: Int, counts: [Int]) -> Square {
 
 fn is_at_least(a: Square, b: Square) -> Bool { a.0 * b.1 >= b.0 * a.1 }
 
-fn Case.rows(self, sample: [List<u8>], motifs: [List<u8>]) -> List<(MotifRow<u8>, Square)> {
+fn Case.rows(self, sample: [List<u8>], motifs: [List<u8>]) -> Rows {
   counts = motifs.map(
     motif => sample.map(word => @occurrences(word, motif.size).count(found => found == motif))
   )
@@ -75,7 +78,7 @@ fn Case.rows(self, sample: [List<u8>], motifs: [List<u8>]) -> List<(MotifRow<u8>
   })
 }
 
-fn Case.survey_rows(self, sample: [List<u8>], size: Size) -> List<(MotifRow<u8>, Square)> {
+fn Case.survey_rows(self, sample: [List<u8>], size: Size) -> Rows {
   var rows = @rows(sample, Set.of(sample.flat_map(word => @occurrences(word, size))).keys())
   rows.sort_with((a, b) => not is_at_least(b.1, a.1))
   rows
@@ -90,9 +93,30 @@ fn Case.frozen(self) -> Int {
     .sum(part => part.size)
 }
 
-fn Case.agrees(self, report: MotifReport<u8>, rows: [(MotifRow<u8>, Square)]) {
+fn Case.agrees(self, report: MotifReport<u8>, rows: Rows) {
   expect report.rows().list() == rows.map(((row, _)) => row) and report.row_count() == rows.size
   expect report.symbols == @word.count(symbol => symbol != '|') and report.frozen == @frozen()
+}
+
+// Makes one test in three ways, from the same numbers: by hand from the sample, by the call that
+// takes a generator, and by the one that takes `below`. All three have to use up as many numbers.
+fn Case.compare(
+  self,
+  take rng: random.Rng,
+  by_hand: fn([List<u8>]) -> Rows,
+  by_rng: fn(edit random.Rng) -> MotifReport<u8> fails InvalidInput | OnlyOriginal | TestTooLarge,
+  by_below: fn(edit random.Rng) -> MotifReport<u8> fails InvalidInput | OnlyOriginal | TestTooLarge,
+) {
+  var first = copy rng, second = copy rng
+  sample = @sample(edit rng) catch OnlyOriginal(_) {
+    expect by_rng(edit first) fails OnlyOriginal {}
+    return
+  }
+
+  rows = by_hand(sample)
+  @agrees(by_rng(edit first), rows)
+  @agrees(by_below(edit second), rows)
+  expect [first.next(), second.next()] == [rng.next(); 2]
 }
 
 test "named motifs get the figures that they would by hand" (seed: u64) {
@@ -103,50 +127,38 @@ test "named motifs get the figures that they would by hand" (seed: u64) {
     random_word(size, "aaaaaabbbbccz", edit rng)
   })
 
-  var first = copy rng, second = copy rng
-  sample = case.sample(edit rng) catch OnlyOriginal(_) {
-    expect case.shuffler().test_motifs(motifs, case.rounds, edit first) fails OnlyOriginal {}
-    return
-  }
-
-  rows = case.rows(sample, motifs)
-  case.agrees(case.shuffler().test_motifs(motifs, case.rounds, edit first), rows)
-  case.agrees(case.shuffler().test_motifs_with(motifs, case.rounds, n => second.below(n)), rows)
-  expect [first.next(), second.next()] == [rng.next(); 2]
+  case.compare(
+    rng,
+    sample => case.rows(sample, motifs),
+    (edit own) => case.shuffler().test_motifs(motifs, case.rounds, edit own),
+    (edit own) => case.shuffler().test_motifs_with(motifs, case.rounds, n => own.below(n)),
+  )
 }
 
 test "a survey gets the motifs, the order and the figures that it would by hand" (seed: u64) {
   var rng = random.new(seed)
   case = random_case(edit rng)
   size = case.length + 1 + rng.below(if rng.below(4) == 0 { min(case.word.size, 12) } else { 3 })
-  var first = copy rng, second = copy rng
-  sample = case.sample(edit rng) catch OnlyOriginal(_) {
-    expect case.shuffler().survey(size, case.rounds, edit first) fails OnlyOriginal {}
-    return
-  }
-
-  rows = case.survey_rows(sample, size)
-  case.agrees(case.shuffler().survey(size, case.rounds, edit first), rows)
-  case.agrees(case.shuffler().survey_with(size, case.rounds, n => second.below(n)), rows)
-  expect [first.next(), second.next()] == [rng.next(); 2]
+  case.compare(
+    rng,
+    sample => case.survey_rows(sample, size),
+    (edit own) => case.shuffler().survey(size, case.rounds, edit own),
+    (edit own) => case.shuffler().survey_with(size, case.rounds, n => own.below(n)),
+  )
 }
 
 test "a least count leaves the rows that it would by hand" (seed: u64) {
   var rng = random.new(seed)
   case = random_case(edit rng)
   (size, least) = (case.length + rng.between(1, 3), rng.below(5))
-  var first = copy rng, second = copy rng
-  sample = case.sample(edit rng) catch OnlyOriginal(_) {
-    expect case.shuffler().survey(size, case.rounds, edit first, least) fails OnlyOriginal {}
-    return
-  }
-
   in_original = case.occurrences(case.word, size)
-  var rows = case.survey_rows(sample, size)
-  rows.retain(((row, _)) => in_original.count(found => found == row.motif) >= least)
-  case.agrees(case.shuffler().survey(size, case.rounds, edit first, least), rows)
-  case.agrees(case.shuffler().survey_with(size, case.rounds, n => second.below(n), least), rows)
-  expect [first.next(), second.next()] == [rng.next(); 2]
+  case.compare(
+    rng,
+    sample => case.survey_rows(sample, size)
+      .filter(((row, _)) => in_original.count(found => found == row.motif) >= least),
+    (edit own) => case.shuffler().survey(size, case.rounds, edit own, least),
+    (edit own) => case.shuffler().survey_with(size, case.rounds, n => own.below(n), least),
+  )
 }
 
 test "a motif can be as long as a ring, in a survey or by name" {
