@@ -29,6 +29,13 @@ test "a text is shuffled by characters, and not by bytes" {
   expect seen == Set.of(["é☃·añ", "☃é·añ", "é☃·ña", "☃é·ña"].map(text => "{text}"))
 }
 
+test "a text's separator pins a ring, whose ends then make one stretch" {
+  (circular, count, drawn) = each((true, "12", "ñé·ab·ñé"), (false, "8", "éñ·ab·ñé"))
+  var rng = random.new(1)
+  expect "{Shuffler<Char>.new("éñ·ab·ñé".char_list(), 1, ['·'], circular).count()}" == count
+  expect shuffle_text("éñ·ab·ñé", 1, edit rng, "·", circular) == drawn
+}
+
 test "a combining accent is a symbol of its own, as published seeds rely on" {
   var rng = random.new(0)
   expect shuffle_text("e\u{301}a\u{300}", 1, edit rng) == "\u{300}\u{301}ae"

@@ -3,11 +3,9 @@
 import fragments { Shuffler }
 import random
 import ./model
-import ./stubs { Answers, Numbers, outcome_of }
+import ./stubs { Answers, Numbers, not_random, out_of_range, outcome_of }
 
-const not_random = "the numbers don't look random, so the draw gave up"
-
-type Call = draw | survey | test_motifs
+type Call = draw | survey(size: Int) | test_motifs
 
 // Returns the message if the call panics. It has to do that within a million numbers, which a built
 // program asks for in far less than a second.
@@ -16,7 +14,7 @@ fn panic_of(shuffler: Shuffler<u8>, call: Call, answers: Answers) -> Text? {
     var numbers = Numbers { answers, supply: 1_000_000 }
     match call {
       :draw => _ = shuffler.draw_with(n => numbers.below(n))
-      :survey => _ = shuffler.survey_with(3, 19, n => numbers.below(n))
+      :survey(size) => _ = shuffler.survey_with(size, 19, n => numbers.below(n))
       :test_motifs => _ = shuffler.test_motifs_with([copy "abc".bytes], 19, n => numbers.below(n))
     }
   })
@@ -25,17 +23,28 @@ fn panic_of(shuffler: Shuffler<u8>, call: Call, answers: Answers) -> Text? {
 }
 
 test "a line's draw, survey and motif test give up on zeros" {
-  expect panic_of(Shuffler<u8>.new("ababcacbc", 2), each(Call.all), :lowest) == not_random
+  call = each(Call.draw, :survey(3), :test_motifs)
+  expect panic_of(Shuffler<u8>.new("ababcacbc", 2), call, :lowest) == not_random
 }
 
-test "a ring's draw gives up on the highest numbers, for its laps" {
+test "a draw with separators gives up on zeros, in a line or a ring" {
+  (word, circular) = each(("abracadabra.ababcacbc", false), ("cacbc.abab", true))
+  expect panic_of(Shuffler<u8>.new(word, 2, ".", circular), :draw, :lowest) == not_random
+}
+
+test "a ring's draw and survey give up on the highest numbers, for its laps" {
   ring = Shuffler<u8>.new("ab".repeat(40), 1, circular: true)
-  expect panic_of(ring, :draw, :highest) == not_random
+  expect panic_of(ring, each(Call.draw, :survey(2)), :highest) == not_random
 }
 
 test "a ring's draw gives up on the highest numbers, for its last exits" {
   ring = Shuffler<u8>.new("ababcacbc", 2, circular: true)
   expect panic_of(ring, :draw, :highest) == not_random
+}
+
+test "a survey and a motif test panic as a draw does on numbers that are out of range" {
+  (call, answers) = (each(Call.survey(3), :test_motifs), each(Answers.too_low, :too_high))
+  expect panic_of(Shuffler<u8>.new("ababcacbc", 2), call, answers) == out_of_range
 }
 
 test "numbers that aren't random still give a shuffle if the draw can end" {

@@ -59,6 +59,17 @@ test "an occurrence that runs on around a ring counts toward the least count" {
   expect letter_rows(line) == ["ab: 2, 1.01, 0, 2, 0.18, 1, 0.49"]
 }
 
+test "a pinned ring's frozen stretch keeps its rows" {
+  report = surveyed(Shuffler<u8>.new("ca.abc.aba", 2, ".", circular: true), 3, 19, least_count: 1)
+  expect (report.frozen, report.symbols) == (3, 8)
+  expect letter_rows(report) == [
+    "bac: 1, 0.65, 0, 1, 0.65, 1, 1",
+    "abc: 1, 1, 1, 1, 1, 1, 1",
+    "aba: 1, 1, 1, 1, 1, 1, 1",
+    "aca: 1, 1, 1, 1, 1, 1, 1",
+  ]
+}
+
 test "a negative least count is refused after the rounds and the size, and before the rest" {
   banana = Shuffler<u8>.new("banana", 2)
   expect surveyed(banana, 3, 99, least_count: -1) fails :negative_least_count(-1)

@@ -3,7 +3,7 @@
 import fragments { InvalidInput, OnlyOriginal, Shuffler, TestTooLarge }
 import random
 import /demo/shop { events_in }
-import ./reports { event_rows, figures, surveyed, tested }
+import ./reports { event_rows, figures, letter_rows, surveyed, tested }
 import ./stubs { Numbers, seeded }
 
 test "the shop's log has one habit among three named motifs" {
@@ -71,6 +71,19 @@ test "a row has the motif that was named, even one that can't occur" {
   expect rows.map(row => row.count) == [0, 0, 1, 0, 0]
 }
 
+test "a ring's rows are in the order that they were named, each time that they're read" {
+  report = tested(Shuffler<u8>.new("aabbab", 1, circular: true), "zb ba yb ababab abababa", 19)
+  for _ in 0..2 {
+    expect letter_rows(report) == [
+      "zb: 0, 0, 0, 0, 1, 1, 1",
+      "ba: 2, 1.6, 1, 3, 0.55, 0.95, 1",
+      "yb: 0, 0, 0, 0, 1, 1, 1",
+      "ababab: 0, 0.15, 0, 3, 1, 0.95, 1",
+      "abababa: 0, 0, 0, 0, 1, 1, 1",
+    ]
+  }
+}
+
 test "a pinned ring's motifs run on past its end, and a line's don't" {
   ring = tested(Shuffler<u8>.new("abab.aa", 1, ".", circular: true), "aaa bb")
   expect figures(ring.row(0)) == "1, 0.72, 0, 2, 0.59, 0.87, 1"
@@ -102,6 +115,16 @@ test "an invalid request is refused" {
   expect surveyed(shuffler, 2) fails :survey_too_short(2, 2)
   expect surveyed(shuffler, -1) fails :survey_too_short(-1, 2)
   expect surveyed(shuffler, 3, rounds: 0) fails :no_rounds(0)
+}
+
+test "of several faults, the rounds come first, and then the first motif's separator or size" {
+  shuffler = Shuffler<u8>.new("abcab.cba", 2, separators: ".")
+  expect tested(shuffler, "", rounds: 0) fails :no_rounds(0)
+  expect tested(shuffler, "a.", rounds: 19) fails :separator_in_motif(0)
+
+  var rng = random.new(1)
+  motifs = ["abc", "", "ab."].map(motif => copy motif.bytes)
+  expect shuffler.test_motifs(motifs, 19, edit rng) fails :motif_too_short(1, 0, 2)
 }
 
 test "a test fails if there's only the original, unless it's invalid too" {

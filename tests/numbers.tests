@@ -2,7 +2,7 @@
 
 import fragments { OnlyOriginal, Shuffler, shuffle, shuffle_text }
 import random
-import ./stubs { Answers, Numbers, RanOut, outcome_of, seeded }
+import ./stubs { Answers, Numbers, RanOut, out_of_range, outcome_of, seeded }
 
 // Between them, these ask for numbers for a tree, an order of exits, a count of laps and a
 // rotation. The odds of the long ring's laps take more than 32 bits.
@@ -103,7 +103,7 @@ test "a number that's just out of range panics, whichever request it answers" {
       shuffler.draw_with(n => numbers.below(n))
     })
 
-    expect outcome == :panicked("`below(n)` returned a number outside 0 to n - 1")
+    expect outcome == :panicked(out_of_range)
   }
 }
 

@@ -1,5 +1,5 @@
 import big { Nat }
-import fragments { Shuffler }
+import fragments { OnlyOriginal, Shuffler }
 import random
 import ./chances
 import ./model
@@ -41,4 +41,12 @@ test "separators of several kinds stay put, and no symbol crosses one" (seed: u3
 test "separators can leave only the original where it had other shuffles" {
   expect not Shuffler<u8>.new("a|b|c", 1).has_only_original()
   expect Shuffler<u8>.new("a|b|c", 1, separators: "|").has_only_original()
+}
+
+test "a sequence of nothing but separators has only the original" {
+  var rng = random.new(1)
+  shuffler = Shuffler<u8>.new("...", 1, separators: ".", circular: each(false, true))
+  expect shuffler.count() == Nat.from_u64(1) and shuffler.count(limit: 0) == Nat.from_u64(1)
+  expect shuffler.draw(edit rng) fails OnlyOriginal {}
+  expect shuffler.survey(2, 19, edit rng) fails OnlyOriginal {}
 }

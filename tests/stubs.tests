@@ -5,6 +5,9 @@ import runtime
 import sim
 import tasks
 
+pub const not_random = "the numbers don't look random, so the draw gave up"
+pub const out_of_range = "`below(n)` returned a number outside 0 to n - 1"
+
 // How to answer a request for a number below n. A pattern's numbers are each taken modulo n.
 pub type Answers = random(random.Rng) | lowest | highest | too_low | too_high | pattern(List<Int>)
 
