@@ -124,24 +124,26 @@ pub fn shuffle_text(
 }
 
 // A sequence that's ready to be shuffled any number of times. Inside it, each symbol is its
-// position in the alphabet.
+// label, which is its position in the alphabet. It has no shape if there's only the original.
 pub type Shuffler<T: Key + Copy + Owned> {
   alphabet: List<T>,
   separators: Set<T>,
+  is_separator_label: List<Bool>,
   size: Size,
   length: Int,
   circular: Bool,
-  shape: Shape,
+  shape: Shape?,
   pub readonly request: ProofOnly<Request<T>>,
   labeled: ProofOnly<Request<u32>>,
 }
-  claim rules.is_spelling(@labeled, @alphabet, @request) and @shape.serves(@labeled)
+  claim rules.is_spelling(@labeled, @alphabet, @request) and is_shape_for(@shape, @labeled)
   claim @size == @request.symbols.size
     and @length == @request.length
     and @circular == @request.circular
 
-// A ring that has a separator is a line, once it's turned left by `turn` to start with one.
-type Shape = only_original | line(Line, turn: Size) | ring(Ring)
+// A sequence that has several shuffles. A ring that has a separator is a line, once it's turned
+// left by `turn` to start with one.
+type Shape = line(Line, turn: Size) | ring(Ring)
 
 // Prepares to shuffle `symbols`, keeping the count of every fragment of up to `length` symbols.
 //
@@ -177,6 +179,7 @@ pub fn Shuffler.new(
   Shuffler {
     alphabet,
     separators: fixed,
+    is_separator_label: is_separator,
     size: symbols.size,
     length,
     circular,
@@ -186,24 +189,23 @@ pub fn Shuffler.new(
   }
 }
 
-fn shape_of(take symbols: List<u32>, length: Int, is_separator: [Bool], circular: Bool) -> Shape {
+fn shape_of(take symbols: List<u32>, length: Int, is_separator: [Bool], circular: Bool) -> Shape? {
   proved require length >= 1, symbols.size <= max_symbols
   spec fixed = separator_places(old symbols, is_separator)
   spec request = Request { symbols: old symbols, length, fixed, circular }
-  claim result.serves(request)
+  claim is_shape_for(result, request)
 
   var turned = take symbols, turn = 0
   if circular {
-    turn = turned.find_where(symbol => is_separator[symbol]) else {
-      return if Ring.new(turned, length) is some(ring) { :ring(ring) } else { :only_original }
-    }
+    turn = turned.find_where(symbol => is_separator[symbol])
+      else return :ring(try Ring.new(turned, length))
 
     turned.rotate_left(turn)
   }
 
   line = Line.new(turned, length, is_separator)
   proof rules.only_when_settled(request)
-  if line.has_several() { :line(line, turn) } else { :only_original }
+  if line.has_several() { :line(line, turn) } else { none }
 }
 
 // Returns true if no other sequence qualifies, in which case a draw fails.
@@ -212,7 +214,7 @@ pub fn Shuffler.has_only_original(self) -> Bool {
   claim if not result and not @request.is_free_ring() { not @request.allows_only_original() }
 
   proof rules.spelling_only(@labeled, @alphabet, @request)
-  @shape is :only_original
+  @shape is none
 }
 
 // Counts the different sequences that qualify, including the original. This can take far longer
@@ -223,9 +225,9 @@ pub fn Shuffler.count(self, limit: CountLimit? = default_count_limit) -> Nat fai
   claim if @has_only_original() { succeeds and result.value() == 1 }
   claim if limit is none { succeeds }
 
+  shape = @shape else return Nat.from_u64(1)
   var allowed = Budget.new(limit)
-  match @shape {
-    :only_original => Nat.from_u64(1)
+  match shape {
     :line(line, _) => line.count(edit allowed)
     :ring(ring) => ring.count(edit allowed)
   }
@@ -251,24 +253,25 @@ pub fn Shuffler.draw_with<T, E>(self, below: fn(Int) -> Int fails E) -> List<T>
   claim if succeeds { @request.allows(result) }
   claim terminates
 
-  shuffled = @draw_labels(below)
+  shape = @shape else fail OnlyOriginal {}
+  shuffled = shape.draw(below)
   drawn = shuffled.map(label => @alphabet[label])
   proof rules.spelling(@labeled, @alphabet, @request, shuffled, drawn)
   drawn
 }
 
-fn Shuffler.draw_labels<T, E>(self, below: fn(Int) -> Int fails E) -> List<u32>
-    fails OnlyOriginal | E {
-  claim (fails OnlyOriginal) == @has_only_original()
-  claim if succeeds { @labeled.allows(result) }
+fn Shape.draw<E>(self, below: fn(Int) -> Int fails E) -> List<u32> fails E {
+  claim every request: Request<u32> {
+    if succeeds and @serves(request) { request.allows(result) }
+  } by {
+    if succeeds and @serves(request) and self is :line(_, _) { rules.turning_back(request, result) }
+  }
 
-  match @shape {
-    :only_original => fail OnlyOriginal {}
+  match self {
     :ring(ring) => ring.draw(n => checked_below(n, below))
     :line(line, turn) => {
       var turned = line.draw(n => checked_below(n, below))
       turned.rotate_right(turn)
-      proof rules.turning_back(@labeled, turned)
       turned
     }
   }
@@ -306,10 +309,16 @@ pub spec fn has_same_ring_fragments<T: Key + Copy + Owned>(a: [T], b: [T], lengt
   around.is_same_ring(a, b, length)
 }
 
+spec fn is_shape_for(shape: Shape?, request: Request<u32>) -> Bool {
+  match shape {
+    some(several) => several.serves(request)
+    none => request.is_valid() and request.allows_only_original()
+  }
+}
+
 // This shape was made for the request.
 spec fn Shape.serves(self, request: Request<u32>) -> Bool {
   request.is_valid() and match self {
-    :only_original => request.allows_only_original()
     :ring(ring) =>
       request.is_free_ring() and ring.original == request.symbols and ring.length == request.length
     :line(line, turn) => not request.is_free_ring()

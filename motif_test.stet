@@ -34,21 +34,29 @@ pub fn Shuffler.test_motifs_with<T, E>(
   claim (fails InvalidInput) == not @is_valid_test(motifs, rounds)
   claim (fails OnlyOriginal) == (@is_valid_test(motifs, rounds) and @has_only_original())
 
-  if rounds < 1 { fail InvalidInput.no_rounds(rounds) }
-  @check_motifs(motifs)
+  @check_test(motifs, rounds)
+  shape = @shape else fail OnlyOriginal {}
 
-  var allowed = @memory_besides_draws()
+  var allowed = Memory.new()
+  allowed.spend(shape.draw_bytes())
   named = Named<T>.new(motifs, edit allowed)
   matcher = Matcher.new(named.in_labels_of(@alphabet, @size), @alphabet.size + 1, edit allowed)
-  sample = @sample(rounds, below, allowed, (take member, edit tally, edit _) => {
+  sample = shape.sample(rounds, below, allowed, (take member, edit tally, edit _) => {
     matcher.count(member, @circular, edit tally)
   })
 
-  @report(
-    named.alphabet(),
-    :named(named.motifs, matcher.numbers),
-    sample.figures(matcher.motif_count()),
-  )
+  figures = sample.figures(matcher.motif_count())
+  (symbols, frozen) = shape.count_symbols(@is_separator_label)
+  report.of(symbols, frozen, named.alphabet(), :named(named.motifs, matcher.numbers), figures)
+}
+
+fn Shuffler.check_test(self, motifs: [List<T>], rounds: Int) fails InvalidInput {
+  if rounds < 1 { fail :no_rounds(rounds) }
+  if motifs.is_empty() { fail :no_motifs }
+  for at, motif in motifs {
+    if motif.any(symbol => @separators.has(symbol)) { fail :separator_in_motif(at) }
+    if motif.size <= @length { fail :motif_too_short(at, motif.size, @length) }
+  }
 }
 
 // Tests every motif of `size` symbols that occurs in the original or in any of the next `rounds`
@@ -63,7 +71,7 @@ pub fn Shuffler.survey(
   edit rng: random.Rng,
   least_count: Int = 0,
 ) -> MotifReport<T> fails InvalidInput | OnlyOriginal | TestTooLarge uses nothing {
-  spec is_valid = @is_valid_survey(size, rounds) and least_count >= 0
+  spec is_valid = @is_valid_survey_request(size, rounds, least_count)
   claim (fails InvalidInput) == not is_valid
   claim (fails OnlyOriginal) == (is_valid and @has_only_original())
   claim if succeeds {
@@ -83,7 +91,7 @@ pub fn Shuffler.survey_with<T, E>(
   below: fn(Int) -> Int fails E,
   least_count: Int = 0,
 ) -> MotifReport<T> fails InvalidInput | OnlyOriginal | TestTooLarge | E uses nothing {
-  spec is_valid = @is_valid_survey(size, rounds) and least_count >= 0
+  spec is_valid = @is_valid_survey_request(size, rounds, least_count)
   claim (fails InvalidInput) == not is_valid
   claim (fails OnlyOriginal) == (is_valid and @has_only_original())
   claim if succeeds {
@@ -92,49 +100,47 @@ pub fn Shuffler.survey_with<T, E>(
     }
   }
 
-  if rounds < 1 { fail InvalidInput.no_rounds(rounds) }
-  if size <= @length { fail InvalidInput.survey_too_short(size, @length) }
-  if least_count < 0 { fail InvalidInput.negative_least_count(least_count) }
+  @check_survey(size, rounds, least_count)
+  shape = @shape else fail OnlyOriginal {}
 
-  is_separator = @separator_labels()
-  var survey = Survey.new(size)
-  sample = @sample(
-    rounds,
-    below,
-    @memory_besides_draws(),
-    (take member, edit tally, edit allowed) => {
-      survey.count(member, is_separator, @circular, edit tally, edit allowed)
-    },
-  )
+  var survey = Survey.new(size), memory = Memory.new()
+  memory.spend(shape.draw_bytes())
+  sample = shape.sample(rounds, below, memory, (take member, edit tally, edit allowed) => {
+    survey.count(member, @is_separator_label, @circular, edit tally, edit allowed)
+  })
 
   var figures = sample.figures(survey.motif_count())
   figures.leave_out_rare(least_count)
-  @report(@alphabet, :surveyed(survey), figures)
+  (symbols, frozen) = shape.count_symbols(@is_separator_label)
+  report.of(symbols, frozen, @alphabet, :surveyed(survey), figures)
 }
 
-fn Shuffler.memory_besides_draws(self) -> Memory fails OnlyOriginal | TestTooLarge {
-  var allowed = Memory.new()
-  allowed.spend(match @shape {
-    :only_original => fail OnlyOriginal {}
+fn Shuffler.check_survey(self, size: Int, rounds: Int, least_count: Int) fails InvalidInput {
+  if rounds < 1 { fail :no_rounds(rounds) }
+  if size <= @length { fail :survey_too_short(size, @length) }
+  if least_count < 0 { fail :negative_least_count(least_count) }
+}
+
+// The most memory that one draw takes.
+fn Shape.draw_bytes(self) -> Int {
+  match self {
     :ring(ring) => ring.draw_bytes()
     :line(line, _) => line.draw_bytes()
-  })
-
-  allowed
+  }
 }
 
 // Counts the motifs of the original, and then of each round.
-fn Shuffler.sample<T, E>(
+fn Shape.sample<E>(
   self,
   rounds: Int,
   below: fn(Int) -> Int fails E,
   take allowed: Memory,
   count: fn(take List<u32>, edit Tally, edit Memory) fails TestTooLarge,
-) -> Sample fails OnlyOriginal | TestTooLarge | E {
+) -> Sample fails TestTooLarge | E {
   var sample = Sample.new(rounds, edit allowed), tally = Tally.new()
   for round in 0..=rounds {
     tally.clear()
-    member = if round == 0 { @original_labels() } else { @draw_labels(below) }
+    member = if round == 0 { @original() } else { @draw(below) }
     count(member, edit tally, edit allowed)
     sample.add(tally.hits, edit allowed)
   }
@@ -142,40 +148,29 @@ fn Shuffler.sample<T, E>(
   sample
 }
 
-fn Shuffler.report(
-  self,
-  take alphabet: List<T>,
-  take motifs: report.Motifs,
-  take figures: Figures,
-) -> MotifReport<T> {
-  :line(line, _) = @shape else return report.of(@size, frozen: 0, alphabet, motifs, figures)
-  is_separator = @separator_labels()
-  symbols = line.original.count(label => not is_separator[label])
-  report.of(symbols, symbols - line.movable(), alphabet, motifs, figures)
-}
-
-fn Shuffler.separator_labels(self) -> List<Bool> {
-  @alphabet.map(symbol => @separators.has(symbol))
-}
-
-fn Shuffler.check_motifs(self, motifs: [List<T>]) fails InvalidInput {
-  if motifs.is_empty() { fail :no_motifs }
-  for at, motif in motifs {
-    if motif.any(symbol => @separators.has(symbol)) { fail :separator_in_motif(at) }
-    if motif.size <= @length { fail :motif_too_short(at, motif.size, @length) }
+fn Shape.original(self) -> List<u32> {
+  claim every request: Request<u32> {
+    if @serves(request) { result == request.symbols }
   }
-}
 
-fn Shuffler.original_labels(self) -> List<u32> fails OnlyOriginal {
-  claim if succeeds { result == @labeled.symbols }
-
-  match @shape {
-    :only_original => fail OnlyOriginal {}
+  match self {
     :ring(ring) => ring.original
     :line(line, turn) => {
       var turned = copy line.original
       turned.rotate_right(turn)
       turned
+    }
+  }
+}
+
+// Returns how many symbols aren't separators, and how many of those are frozen.
+fn Shape.count_symbols(self, is_separator: [Bool]) -> (Int, Int) {
+  match self {
+    // A ring has no separator, so it's all one stretch, and that has several shuffles.
+    :ring(ring) => (ring.original.size, 0)
+    :line(line, _) => {
+      symbols = line.original.count(label => not is_separator[label])
+      (symbols, symbols - line.movable())
     }
   }
 }
@@ -188,6 +183,16 @@ pub spec fn Shuffler.is_valid_test(self, motifs: [List<T>], rounds: Int) -> Bool
   }
 }
 
+pub spec fn Shuffler.is_valid_survey_request(
+  self,
+  size: Int,
+  rounds: Int,
+  least_count: Int,
+) -> Bool {
+  rounds >= 1 and size > @request.length and least_count >= 0
+}
+
+// The same, for a survey that gives no least count. Callers' own claims use this.
 pub spec fn Shuffler.is_valid_survey(self, size: Int, rounds: Int) -> Bool {
-  rounds >= 1 and size > @request.length
+  @is_valid_survey_request(size, rounds, 0)
 }
