@@ -10,12 +10,12 @@ pub module
 import big { Nat }
 import random
 import ./inner/around
-import ./inner/budget { Budget }
+import ./inner/count_budget { CountBudget }
 import ./inner/labels
 import ./inner/line { Line, separator_places }
 import ./inner/makeup
 import ./inner/matcher { Matcher }
-import ./inner/memory { Memory }
+import ./inner/motif_budget { MotifBudget }
 import ./inner/named { Named }
 import ./inner/report
 import ./inner/ring { Ring }
@@ -67,12 +67,12 @@ OnlyOriginal is Shown {
 }
 
 // How much work a count may take, in steps. README.md says what that means in time and memory.
-pub type CountLimit = budget.Limit
+pub type CountLimit = count_budget.Limit
 
-pub const default_count_limit = budget.default_limit
+pub const default_count_limit = count_budget.default_limit
 
 // The count would take too much work. Its `limit` is the one that the call had.
-pub type CountOutOfReach = budget.OutOfReach
+pub type CountOutOfReach = count_budget.OutOfReach
 
 // Draws one shuffle. For several, or for the count, make a Shuffler, which has the details.
 pub fn shuffle<T: Key + Copy + Owned>(
@@ -226,10 +226,10 @@ pub fn Shuffler.count(self, limit: CountLimit? = default_count_limit) -> Nat fai
   claim if limit is none { succeeds }
 
   shape = @shape else return Nat.from_u64(1)
-  var allowed = Budget.new(limit)
+  var budget = CountBudget.new(limit)
   match shape {
-    :line(line, _) => line.count(edit allowed)
-    :ring(ring) => ring.count(edit allowed)
+    :line(line, _) => line.count(edit budget)
+    :ring(ring) => ring.count(edit budget)
   }
 }
 

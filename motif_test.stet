@@ -7,7 +7,7 @@ pub type MotifRow<T: Owned> = report.Row<T>
 pub type MotifRows<T: Copy + Owned> = report.Rows<T>
 
 // The test would need over about 2 GB. README.md says what takes the memory.
-pub type TestTooLarge = memory.TooLarge
+pub type TestTooLarge = motif_budget.TooLarge
 
 // Compares each motif's count with its counts in the next `rounds` draws. The report has a row for
 // each, in the same order. A motif has to be longer than the fragment length, and hold no
@@ -37,11 +37,11 @@ pub fn Shuffler.test_motifs_with<T, E>(
   @check_test(motifs, rounds)
   shape = @shape else fail OnlyOriginal {}
 
-  var allowed = Memory.new()
-  allowed.spend(shape.draw_bytes())
-  named = Named<T>.new(motifs, edit allowed)
-  matcher = Matcher.new(named.in_labels_of(@alphabet, @size), @alphabet.size + 1, edit allowed)
-  sample = shape.sample(rounds, below, allowed, (take member, edit tally, edit _) => {
+  var budget = MotifBudget.new()
+  budget.spend(shape.draw_bytes())
+  named = Named<T>.new(motifs, edit budget)
+  matcher = Matcher.new(named.in_labels_of(@alphabet, @size), @alphabet.size + 1, edit budget)
+  sample = shape.sample(rounds, below, budget, (take member, edit tally, edit _) => {
     matcher.count(member, @circular, edit tally)
   })
 
@@ -103,10 +103,10 @@ pub fn Shuffler.survey_with<T, E>(
   @check_survey(size, rounds, least_count)
   shape = @shape else fail OnlyOriginal {}
 
-  var survey = Survey.new(size), memory = Memory.new()
-  memory.spend(shape.draw_bytes())
-  sample = shape.sample(rounds, below, memory, (take member, edit tally, edit allowed) => {
-    survey.count(member, @is_separator_label, @circular, edit tally, edit allowed)
+  var survey = Survey.new(size), budget = MotifBudget.new()
+  budget.spend(shape.draw_bytes())
+  sample = shape.sample(rounds, below, budget, (take member, edit tally, edit left) => {
+    survey.count(member, @is_separator_label, @circular, edit tally, edit left)
   })
 
   var figures = sample.figures(survey.motif_count())
@@ -134,15 +134,15 @@ fn Shape.sample<E>(
   self,
   rounds: Int,
   below: fn(Int) -> Int fails E,
-  take allowed: Memory,
-  count: fn(take List<u32>, edit Tally, edit Memory) fails TestTooLarge,
+  take budget: MotifBudget,
+  count: fn(take List<u32>, edit Tally, edit MotifBudget) fails TestTooLarge,
 ) -> Sample fails TestTooLarge | E {
-  var sample = Sample.new(rounds, edit allowed), tally = Tally.new()
+  var sample = Sample.new(rounds, edit budget), tally = Tally.new()
   for round in 0..=rounds {
     tally.clear()
     member = if round == 0 { @original() } else { @draw(below) }
-    count(member, edit tally, edit allowed)
-    sample.add(tally.hits, edit allowed)
+    count(member, edit tally, edit budget)
+    sample.add(tally.hits, edit budget)
   }
 
   sample

@@ -5,7 +5,7 @@
 // dense core that's left.
 
 import big { Nat }
-import ./budget { Budget }
+import ./count_budget { CountBudget }
 import ./modular { Modulus }
 import ./products
 
@@ -23,7 +23,7 @@ pub fn Product.one() -> Product { Product { known: [], waiting: [] } }
 
 // The rows have to be those of a graph's Laplacian, less a root that every node can reach. Then no
 // pivot is zero in any order, and the product of the diagonal is a bound on the answer.
-pub fn Product.add(edit self, take rows: List<Row>, edit budget: Budget) {
+pub fn Product.add(edit self, take rows: List<Row>, edit budget: CountBudget) {
   is_free = rows.size <= most_free_rows
   bound = products.product(rows.map(row => Nat.from_u64(row.diagonal)))
   plan = if is_free {
@@ -89,12 +89,12 @@ const entry_bytes = 400
 
 // Makes a plan, and pays for running it with each prime. Planning can itself use up a machine, so
 // each part is paid for as soon as it's known.
-fn Plan.paid_for(rows: [Row], primes: i128, edit budget: Budget) -> Plan {
+fn Plan.paid_for(rows: [Row], primes: i128, edit budget: CountBudget) -> Plan {
   links = rows.sum(row => row.links.size)
   budget.spend(primes * (rows.size * row_cost + links * sparse_step_cost))
   plan = Plan.of(rows, (steps, entries) => {
     budget.spend(steps * (primes * sparse_step_cost + planning_cost))
-    budget.hold(i128(entries) * entry_bytes)
+    budget.check_room(i128(entries) * entry_bytes)
   })
 
   // Each entry of the core is a dot product, which takes about two sparse steps to start and end.

@@ -1,9 +1,9 @@
 import big { Integer }
 import random
-import ./budget { Limit, OutOfReach, default_limit }
+import ./count_budget { Limit, OutOfReach, default_limit }
 
 fn unlimited(rows: [Row]) -> Nat {
-  var budget = Budget.new(none), product = Product.one()
+  var budget = CountBudget.new(none), product = Product.one()
   product.add(rows, edit budget)
   product.value()
 }
@@ -63,7 +63,7 @@ test "a complete graph has as many trees as Cayley's formula says" {
 }
 
 test "a matrix of over 100 rows is paid for, and any other is free" {
-  var nothing = Budget.new(0), product = Product.one()
+  var nothing = CountBudget.new(0), product = Product.one()
   product.add(complete(100), edit nothing)
   expect not product.is_waiting()
   expect product.add(complete(101), edit nothing) fails OutOfReach { limit: 0 }
@@ -79,7 +79,7 @@ fn linked(size: Size, other: fn(Int) -> Int) -> List<Row> {
 
 test "a plan that fills in is refused for its memory, and one as large that stays sparse isn't" {
   var rng = random.new(1), product = Product.one()
-  var budget = Budget.new(default_limit, bytes: 5_000 * entry_bytes)
+  var budget = CountBudget.new(default_limit, bytes: 5_000 * entry_bytes)
   for _ in 0..10 {
     product.add(linked(1_000, at => (at + 999) % 1_000), edit budget)
   }
@@ -91,7 +91,7 @@ test "a plan that fills in is refused for its memory, and one as large that stay
 test "a large matrix waits if there's a limit and room, and the product is the same either way" {
   limit: Limit? = each(none, Int.max_value())
   is_full = each(false, true)
-  var budget = Budget.new(limit), product = Product.one()
+  var budget = CountBudget.new(limit), product = Product.one()
   while is_full and budget.keeps(10_000) {}
   for size in [101, 3, 120] { product.add(complete(size), edit budget) }
   expect product.is_waiting() == (limit is not none and not is_full)

@@ -4,7 +4,7 @@
 // reach across a separator are kept too.
 
 import big { Nat }
-import ./budget { Budget }
+import ./count_budget { CountBudget }
 import ./labels
 import ./makeup
 import ./overlaps { Overlaps }
@@ -81,7 +81,7 @@ pub fn Line.movable(self) -> Int {
   @stretches.sum(stretch => stretch.end + @length - 1 - stretch.start)
 }
 
-pub fn Line.count(self, edit budget: Budget) -> Nat {
+pub fn Line.count(self, edit budget: CountBudget) -> Nat {
   // Every stretch is paid for before the slow ones are counted, so that a refusal comes early.
   var counts = List<Nat>(), waiting = List<(Size, Trees)>()
   for at, stretch in @stretches {

@@ -1,6 +1,6 @@
 // Counts any number of named motifs in one pass over a sequence, by the Aho-Corasick algorithm.
 
-import ./memory { Memory, TooLarge, bytes_per_pair }
+import ./motif_budget { MotifBudget, TooLarge, bytes_per_pair }
 import ./sample { bytes_per_motif }
 import ./tally { Tally }
 
@@ -32,19 +32,19 @@ pub type Matcher {
 pub fn Matcher.new(
   motifs: [List<u32>],
   label_count: Size,
-  edit memory: Memory,
+  edit budget: MotifBudget,
   table_size: Size = default_table_size,
 ) -> Matcher fails TooLarge {
   require every motif in motifs { motif.size > 0 }
 
-  memory.spend(motifs.size * bytes_per_motif)
+  budget.spend(motifs.size * bytes_per_motif)
   var matcher = Matcher { numbers: List.filled(motifs.size, u32(0)), label_count }
   var reached = List.filled(motifs.size, u32(0)), unfinished = List.filled_by(motifs.size, at => at)
 
   // All the motifs grow in step, since a node is made from the shorter ones that it ends in.
   while not unfinished.is_empty() {
     for at in unfinished {
-      reached[at] = matcher.child(reached[at], motifs[at][matcher.longest], edit memory)
+      reached[at] = matcher.child(reached[at], motifs[at][matcher.longest], edit budget)
       if motifs[at].size == matcher.longest + 1 { matcher.numbers[at] = matcher.mark(reached[at]) }
     }
 
@@ -60,9 +60,10 @@ pub fn Matcher.new(
 }
 
 // Returns the node that's one symbol longer, and makes it if it's new.
-fn Matcher.child(edit self, parent: u32, symbol: u32, edit memory: Memory) -> u32 fails TooLarge {
+fn Matcher.child(edit self, parent: u32, symbol: u32, edit budget: MotifBudget) -> u32
+    fails TooLarge {
   if @children.get((parent, symbol)) is some(known) { return known }
-  memory.spend(bytes_per_node)
+  budget.spend(bytes_per_node)
   fallback = if parent == 0 { 0 } else { @after(@nodes[parent].fallback, symbol) }
   node = u32(@nodes.size)
   @nodes.push(Node { fallback, motif: @nodes[fallback].motif })

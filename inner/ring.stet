@@ -7,7 +7,7 @@
 
 import big { Nat }
 import ./around { is_same_ring, is_unique_ring }
-import ./budget { Budget }
+import ./count_budget { CountBudget }
 import ./labels { Labels }
 import ./lottery
 import ./overlaps { Edge, Overlaps }
@@ -124,7 +124,7 @@ fn totient(number: Int) -> Int {
   count
 }
 
-pub fn Ring.count(self, edit budget: Budget) -> Nat {
+pub fn Ring.count(self, edit budget: CountBudget) -> Nat {
   var share = @routes.tree_chance(@routes.trees(edit budget))
   var tickets = if @weights.is_empty() { weight(@routes, 1) } else { Nat.zero() }
   for part in @weights { tickets = tickets.add(part) }

@@ -3,7 +3,7 @@
 
 import big { Nat }
 import ./around { is_same_ring, ring_occurrences }
-import ./budget { Budget }
+import ./count_budget { CountBudget }
 import ./last_exits { LastExits }
 import ./makeup { ends_in, occurrences }
 import ./overlaps { Edge, Overlaps }
@@ -18,7 +18,7 @@ pub fn Routes.through(take overlaps: Overlaps) -> Routes {
 }
 
 // Pays for counting the trees of last exits, which is the only part of a count that can be refused.
-pub fn Routes.trees(self, edit budget: Budget) -> Trees {
+pub fn Routes.trees(self, edit budget: CountBudget) -> Trees {
   Trees.of(@overlaps, @last_exits, edit budget)
 }
 

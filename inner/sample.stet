@@ -3,7 +3,7 @@
 //
 // A member only lists the motifs that it has, so those that it lacks cost it no time or memory.
 
-import ./memory { Memory, TooLarge }
+import ./motif_budget { MotifBudget, TooLarge }
 import ./scores { Score, Summary }
 
 // What a motif's figures take while they're worked out. Whoever finds the motif pays for them.
@@ -26,20 +26,20 @@ pub type Sample { rounds: Int, hits: List<Hit>, offsets: List<u32> }
 // for each motif how many members have some motif that scores at least as high.
 pub data Figures { summaries: List<Summary>, ranking: List<u32>, reached: List<u32> }
 
-pub fn Sample.new(rounds: Int, edit memory: Memory) -> Sample fails TooLarge {
-  memory.spend(i128(rounds) * bytes_per_member)
+pub fn Sample.new(rounds: Int, edit budget: MotifBudget) -> Sample fails TooLarge {
+  budget.spend(i128(rounds) * bytes_per_member)
   Sample { rounds, hits: [], offsets: [0] }
 }
 
 // Adds a member, which has at most one hit for each motif.
-pub fn Sample.add(edit self, hits: [Hit], edit memory: Memory) fails TooLarge {
-  memory.spend(hits.size * bytes_per_hit)
+pub fn Sample.add(edit self, hits: [Hit], edit budget: MotifBudget) fails TooLarge {
+  budget.spend(hits.size * bytes_per_hit)
   @hits.extend(hits)
   @offsets.push(u32(@hits.size))
 
   (done, drawn_hits) = (@size() - 1, @hits.size - @member(0).size)
   if drawn_hits >= enough_to_foresee {
-    memory.check(i128(drawn_hits) * bytes_per_hit * (@rounds - done) / done)
+    budget.check_room(i128(drawn_hits) * bytes_per_hit * (@rounds - done) / done)
   }
 }
 

@@ -1,13 +1,13 @@
-import ./memory { Memory, TooLarge }
+import ./motif_budget { MotifBudget, TooLarge }
 
 type Count = u32 where it <= 4
 type Members = List<[Count; 4]> where 1 <= it.size <= 30
 
 fn figures_of(members: [[Count; 4]]) -> Figures {
-  var memory = Memory.new(), sample = Sample.new(members.size - 1, edit memory)
+  var budget = MotifBudget.new(), sample = Sample.new(members.size - 1, edit budget)
   for counts in members {
     hits = List.filled_by(4, motif => Hit { motif: u32(motif), count: counts[motif] })
-    sample.add(hits.filter(hit => hit.count > 0).reversed(), edit memory)
+    sample.add(hits.filter(hit => hit.count > 0).reversed(), edit budget)
   }
 
   sample.figures(4)
@@ -32,12 +32,12 @@ test "at most k members would get an adjusted p of k in the sample's size" (memb
 
 // Returns how many members were added before a refusal, or none if they all were.
 fn refused_after(original_hits: Size, round_hits: Size, rounds: Int, bytes: Size) -> Int? {
-  var memory = Memory.new(bytes), sample = Sample.new(rounds, edit memory)
+  var budget = MotifBudget.new(bytes), sample = Sample.new(rounds, edit budget)
   for added in 0..=rounds {
     size = if added == 0 { original_hits } else { round_hits }
     sample.add(
       List.filled_by(size, at => Hit { motif: u32(at), count: 1 }),
-      edit memory,
+      edit budget,
     ) catch TooLarge(_) {
       return added
     }

@@ -2,7 +2,7 @@
 // they first occur. As in labels.stet, each level doubles the size, so a long motif costs little
 // more than a short one. But here a label has to mean the same in every sequence.
 
-import ./memory { Memory, TooLarge, bytes_per_pair }
+import ./motif_budget { MotifBudget, TooLarge, bytes_per_pair }
 import ./sample { bytes_per_motif }
 import ./tally { Tally }
 
@@ -35,7 +35,7 @@ pub fn Survey.count(
   is_separator: [Bool],
   circular: Bool,
   edit tally: Tally,
-  edit memory: Memory,
+  edit budget: MotifBudget,
 ) fails TooLarge {
   if @size > symbols.size { return }
   if circular {
@@ -46,7 +46,7 @@ pub fn Survey.count(
   for end in 0..=symbols.size {
     if end < symbols.size and not is_separator[symbols[end]] { continue }
     if end - start >= @size {
-      @count_stretch(edit symbols[start..end], edit tally, edit memory)
+      @count_stretch(edit symbols[start..end], edit tally, edit budget)
     }
 
     start = end + 1
@@ -54,7 +54,7 @@ pub fn Survey.count(
 }
 
 // Each level overwrites the labels of the one before.
-fn Survey.count_stretch(edit self, edit labels: [u32], edit tally: Tally, edit memory: Memory)
+fn Survey.count_stretch(edit self, edit labels: [u32], edit tally: Tally, edit budget: MotifBudget)
     fails TooLarge {
   var fragments = labels.size
   for edit level in @levels {
@@ -62,7 +62,7 @@ fn Survey.count_stretch(edit self, edit labels: [u32], edit tally: Tally, edit m
     for at in 0..fragments {
       known = level.pairs.size
       labels[at] = u32(level.pairs.position_or_insert((labels[at], labels[at + level.shift]), true))
-      if labels[at] == known { memory.spend(level.bytes_each) }
+      if labels[at] == known { budget.spend(level.bytes_each) }
     }
   }
 

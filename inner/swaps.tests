@@ -1,6 +1,6 @@
 import big { Nat }
 import random
-import ./budget { Budget }
+import ./count_budget { CountBudget }
 import ./overlaps { Overlaps }
 import ./routes { Routes }
 
@@ -20,7 +20,7 @@ test "a line has a swap exactly when its graph has more than one route" (seed: u
   // Longer fragments repeat less, so the answer changes from yes to no on the way.
   var rng = random.new(seed)
   symbols = List.filled_by(rng.between(12, 80), _ => u32(rng.below(3)))
-  var unlimited = Budget.new(none)
+  var unlimited = CountBudget.new(none)
   for length in 1..=10 {
     routes = Routes.through(Overlaps.of_line(symbols, length))
     count = routes.count(routes.trees(edit unlimited))

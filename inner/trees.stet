@@ -3,7 +3,7 @@
 
 import big { Nat }
 import graph { Graph }
-import ./budget { Budget }
+import ./count_budget { CountBudget }
 import ./determinant { Link, Product, Row }
 import ./last_exits { LastExits }
 import ./overlaps { Edge, Overlaps }
@@ -24,7 +24,7 @@ pub fn Trees.count(take self) -> Nat {
   determinants.value().mul(forced.value())
 }
 
-pub fn Trees.of(overlaps: Overlaps, last_exits: LastExits, edit budget: Budget) -> Trees {
+pub fn Trees.of(overlaps: Overlaps, last_exits: LastExits, edit budget: CountBudget) -> Trees {
   // `leads_to` has the next node wherever there's one candidate, and else the node itself.
   var leads_to = List.filled_by(overlaps.node_count(), node => u32(node))
   var forks = Map<u32, List<Edge>>(), forced = Factored.one(), bytes = 0
@@ -35,7 +35,7 @@ pub fn Trees.of(overlaps: Overlaps, last_exits: LastExits, edit budget: Budget) 
       forced.scale(candidates[0].copies)
     } else if candidates.size > 1 {
       bytes += fork_bytes + candidates.size * candidate_bytes
-      budget.hold(bytes)
+      budget.check_room(bytes)
       forks[u32(node)] = candidates
     }
   }
@@ -65,7 +65,7 @@ fn skip_forced(edit leads_to: [u32], first: u32) -> u32 {
 }
 
 // A determinant is the product of those of the matrix's strongly connected blocks.
-fn block_determinants(rows: [Row], edit budget: Budget) -> Product {
+fn block_determinants(rows: [Row], edit budget: CountBudget) -> Product {
   blocks = Graph
     .of(rows, (edit links, row) => {
       for link in row.links { links.add(link.column) }

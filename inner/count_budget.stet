@@ -24,16 +24,16 @@ OutOfReach is Shown {
 // The most bytes of plans that wait at once. A million symbols never make so many.
 const room_for_plans = 500_000_000
 
-pub type Budget { pub readonly limit: Limit?, spent: i128, most_bytes: i128, kept_bytes: Int }
+pub type CountBudget { pub readonly limit: Limit?, spent: i128, most_bytes: i128, kept_bytes: Int }
 
 // Tests pass fewer `bytes`, to reach the end of the memory without using gigabytes.
-pub fn Budget.new(limit: Limit?, bytes: Size = default_bytes) -> Budget {
+pub fn CountBudget.new(limit: Limit?, bytes: Size = default_bytes) -> CountBudget {
   steps = if limit is some(given) and given > default_limit { given } else { default_limit }
-  Budget { limit, spent: 0, most_bytes: i128(bytes) * steps / default_limit, kept_bytes: 0 }
+  CountBudget { limit, spent: 0, most_bytes: i128(bytes) * steps / default_limit, kept_bytes: 0 }
 }
 
 // Pays for work before it's done.
-pub fn Budget.spend(edit self, steps: i128) fails OutOfReach {
+pub fn CountBudget.spend(edit self, steps: i128) fails OutOfReach {
   claim @spent == old @spent + steps
   claim fails == (@limit is some(limit) and @spent > limit)
 
@@ -41,15 +41,15 @@ pub fn Budget.spend(edit self, steps: i128) fails OutOfReach {
   if @limit is some(limit) and @spent > limit { fail OutOfReach { limit } }
 }
 
-// Checks the size of something that's growing. Memory is used again, so these don't add up.
-pub fn Budget.hold(self, bytes: i128) fails OutOfReach {
+// Fails if there's no room for so many bytes. A count uses its memory again, so it spends none.
+pub fn CountBudget.check_room(self, bytes: i128) fails OutOfReach {
   if @limit is some(limit) and bytes > @most_bytes { fail OutOfReach { limit } }
 }
 
 // Says whether a plan should wait until the whole count is paid for, so that a refusal comes before
 // the slow part. It needn't if there's no limit, and can't once the room is used up. That changes
 // how soon an answer comes, and never what it is.
-pub fn Budget.keeps(edit self, bytes: Int) -> Bool {
+pub fn CountBudget.keeps(edit self, bytes: Int) -> Bool {
   if @limit is none or bytes > room_for_plans - @kept_bytes { return false }
   @kept_bytes += bytes
   true

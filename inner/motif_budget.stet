@@ -14,18 +14,18 @@ TooLarge is Shown {
   }
 }
 
-pub unique type Memory { left: Size }
+pub unique type MotifBudget { left: Size }
 
 // Tests pass fewer `bytes`, to reach the end of the memory without using gigabytes.
-pub fn Memory.new(bytes: Size = 2_000_000_000) -> Memory { Memory { left: bytes } }
+pub fn MotifBudget.new(bytes: Size = 2_000_000_000) -> MotifBudget { MotifBudget { left: bytes } }
 
 // Fails if there's no room for so many more bytes.
-pub fn Memory.check(self, bytes: i128) fails TooLarge {
+pub fn MotifBudget.check_room(self, bytes: i128) fails TooLarge {
   if bytes > @left { fail TooLarge {} }
 }
 
 // Sets bytes aside for the rest of the test.
-pub fn Memory.spend(edit self, bytes: i128) fails TooLarge {
-  @check(bytes)
+pub fn MotifBudget.spend(edit self, bytes: i128) fails TooLarge {
+  @check_room(bytes)
   @left -= Int(bytes)
 }

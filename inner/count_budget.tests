@@ -6,7 +6,7 @@ test "the default limit allows 2 GB, as a lower one does, and a higher one allow
     (Int.max_value(), Int.max_value() / 500),
   )
 
-  Budget.new(limit).hold(bytes)
-  expect Budget.new(limit).hold(bytes + 1) fails OutOfReach { limit }
-  Budget.new(none).hold(bytes + 1)
+  CountBudget.new(limit).check_room(bytes)
+  expect CountBudget.new(limit).check_room(bytes + 1) fails OutOfReach { limit }
+  CountBudget.new(none).check_room(bytes + 1)
 }
