@@ -51,10 +51,16 @@ fn Planned.value(self) -> Nat {
   modular.reconstruct(@bound, prime => @plan.run(@rows, prime))
 }
 
-// Returns about how much memory this takes. Each row has three lists, which have room to spare.
+// About what a plan takes while it waits. Each row has three lists, and all lists have room to
+// spare, so a link of 8 bytes and a number of 4 each cost more than that.
+const planned_row_bytes = 150
+const planned_link_bytes = 12
+const planned_number_bytes = 8
+
 fn Planned.bytes(self) -> Int {
   numbers = @plan.pivots.sum(pivot => pivot.columns.size) + @plan.subtracted.sum(used => used.size)
-  @rows.sum(row => 150 + 12 * row.links.size) + 8 * numbers
+  @rows.sum(row => planned_row_bytes + planned_link_bytes * row.links.size)
+    + planned_number_bytes * numbers
 }
 
 // A matrix this small takes about a microsecond for each symbol of the sequence, at worst. It's

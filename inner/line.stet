@@ -7,6 +7,7 @@ import big { Nat }
 import ./count_budget { CountBudget }
 import ./labels
 import ./makeup
+import ./motif_prices as prices
 import ./overlaps { Overlaps }
 import ./products
 import ./routes { Routes, spells_all }
@@ -97,10 +98,11 @@ pub fn Line.count(self, edit budget: CountBudget) -> Nat {
   products.product(counts)
 }
 
+// The most memory that a draw takes.
 pub fn Line.draw_bytes(self) -> Int {
   var most = 0
   for stretch in @stretches { most = max(most, stretch.routes.draw_bytes()) }
-  4 * @original.size + most
+  prices.line_symbol * @original.size + most
 }
 
 pub fn Line.draw<E>(self, below: fn(Int) -> Int fails E) -> List<u32> fails E {

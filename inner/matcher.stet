@@ -1,10 +1,8 @@
 // Counts any number of named motifs in one pass over a sequence, by the Aho-Corasick algorithm.
 
-import ./motif_budget { MotifBudget, TooLarge, bytes_per_pair }
-import ./sample { bytes_per_motif }
+import ./motif_budget { MotifBudget, TooLarge }
+import ./motif_prices as prices
 import ./tally { Tally }
-
-const bytes_per_node = 12 + bytes_per_pair
 
 // This is 4 MB. A larger table would be slow to fill, and to read.
 const default_table_size = 1 << 20
@@ -37,7 +35,6 @@ pub fn Matcher.new(
 ) -> Matcher fails TooLarge {
   require every motif in motifs { motif.size > 0 }
 
-  budget.spend(motifs.size * bytes_per_motif)
   var matcher = Matcher { numbers: List.filled(motifs.size, u32(0)), label_count }
   var reached = List.filled(motifs.size, u32(0)), unfinished = List.filled_by(motifs.size, at => at)
 
@@ -63,7 +60,7 @@ pub fn Matcher.new(
 fn Matcher.child(edit self, parent: u32, symbol: u32, edit budget: MotifBudget) -> u32
     fails TooLarge {
   if @children.get((parent, symbol)) is some(known) { return known }
-  budget.spend(bytes_per_node)
+  budget.spend(prices.matcher_node)
   fallback = if parent == 0 { 0 } else { @after(@nodes[parent].fallback, symbol) }
   node = u32(@nodes.size)
   @nodes.push(Node { fallback, motif: @nodes[fallback].motif })

@@ -1,8 +1,5 @@
 // The memory that one motif test may still use. It's all worked out from sizes, and never measured,
-// so the same test is refused on every machine.
-
-// An entry in a Map of pairs, just after its table has doubled.
-pub const bytes_per_pair = 32
+// so the same test is refused on every machine. The prices are in motif_prices.stet.
 
 // The test would need more memory than it's allowed.
 pub data TooLarge {}

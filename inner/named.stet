@@ -1,23 +1,20 @@
 // The motifs that a caller named, in labels. There's no telling how much memory a caller's symbols
 // take, so each different one is only borrowed until the report needs its own copy.
 
-import ./motif_budget { MotifBudget, TooLarge, bytes_per_pair }
-
-// These pay for two lists of each motif's labels: the report's, and the one that's matched.
-const bytes_per_motif = 80
-const bytes_per_symbol = 12
+import ./motif_budget { MotifBudget, TooLarge }
+import ./motif_prices as prices
 
 // A symbol's label is its position in `symbols`.
 pub type Named<T: Key + Copy + Owned> { pub motifs: List<List<u32>>, symbols: Set<read T> }
 
 pub fn Named.new(motifs: [List<T>], edit budget: MotifBudget) -> Named<T> fails TooLarge {
-  budget.spend(motifs.sum(motif => bytes_per_motif + bytes_per_symbol * motif.size))
+  budget.spend(motifs.sum(motif => prices.named_motif + prices.named_symbol * motif.size))
   var labeled = motifs.map(motif => List.filled(motif.size, u32(0))), symbols = Set<read T>()
   for index, motif in motifs {
     for at, symbol in motif {
       labeled[index][at] = u32(symbols.position(symbol) else symbols.size)
       if labeled[index][at] == symbols.size {
-        budget.spend(bytes_per_pair)
+        budget.spend(prices.different_named_symbol)
         symbols.put(symbol)
       }
     }

@@ -6,6 +6,7 @@ import ./around { is_same_ring, ring_occurrences }
 import ./count_budget { CountBudget }
 import ./last_exits { LastExits }
 import ./makeup { ends_in, occurrences }
+import ./motif_prices as prices
 import ./overlaps { Edge, Overlaps }
 import ./products { Factored, Fraction }
 import ./trees { Trees }
@@ -45,9 +46,10 @@ pub fn Routes.tree_chance(self, take trees: Trees) -> Fraction {
   Fraction { numerator: trees.count(), denominator: choices.value() }
 }
 
-// The most memory that a draw takes: a list of exits, the route, and a little for each node.
+// The most memory that a draw takes.
 pub fn Routes.draw_bytes(self) -> Int {
-  8 * @overlaps.edges.sum(edge => Int(edge.copies)) + 12 * @overlaps.node_count()
+  steps = @overlaps.edges.sum(edge => Int(edge.copies))
+  prices.route_step * steps + prices.graph_node * @overlaps.node_count()
 }
 
 // Draws a route, each as likely as any other, and returns the first symbol of each of its edges.

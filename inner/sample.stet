@@ -4,13 +4,8 @@
 // A member only lists the motifs that it has, so those that it lacks cost it no time or memory.
 
 import ./motif_budget { MotifBudget, TooLarge }
+import ./motif_prices as prices
 import ./scores { Score, Summary }
-
-// What a motif's figures take while they're worked out. Whoever finds the motif pays for them.
-pub const bytes_per_motif = 64
-
-const bytes_per_member = 4
-const bytes_per_hit = 8
 
 // The rounds are all drawn alike, so once they have this many hits, they show what the rest will
 // need. Then a refusal needn't wait until the memory is full, which can take hours.
@@ -27,19 +22,19 @@ pub type Sample { rounds: Int, hits: List<Hit>, offsets: List<u32> }
 pub data Figures { summaries: List<Summary>, ranking: List<u32>, reached: List<u32> }
 
 pub fn Sample.new(rounds: Int, edit budget: MotifBudget) -> Sample fails TooLarge {
-  budget.spend(i128(rounds) * bytes_per_member)
+  budget.spend(i128(rounds) * prices.round)
   Sample { rounds, hits: [], offsets: [0] }
 }
 
 // Adds a member, which has at most one hit for each motif.
 pub fn Sample.add(edit self, hits: [Hit], edit budget: MotifBudget) fails TooLarge {
-  budget.spend(hits.size * bytes_per_hit)
+  budget.spend(hits.size * prices.hit)
   @hits.extend(hits)
   @offsets.push(u32(@hits.size))
 
   (done, drawn_hits) = (@size() - 1, @hits.size - @member(0).size)
   if drawn_hits >= enough_to_foresee {
-    budget.check_room(i128(drawn_hits) * bytes_per_hit * (@rounds - done) / done)
+    budget.check_room(i128(drawn_hits) * prices.hit * (@rounds - done) / done)
   }
 }
 

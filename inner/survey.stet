@@ -2,8 +2,8 @@
 // they first occur. As in labels.stet, each level doubles the size, so a long motif costs little
 // more than a short one. But here a label has to mean the same in every sequence.
 
-import ./motif_budget { MotifBudget, TooLarge, bytes_per_pair }
-import ./sample { bytes_per_motif }
+import ./motif_budget { MotifBudget, TooLarge }
+import ./motif_prices as prices
 import ./tally { Tally }
 
 // A level's fragments each join two of the level before, which start `shift` symbols apart. A
@@ -19,7 +19,7 @@ pub fn Survey.new(size: Int) -> Survey {
   while covered < size {
     shift = min(covered, size - covered)
     covered += shift
-    bytes_each = bytes_per_pair + if covered == size { bytes_per_motif } else { 0 }
+    bytes_each = if covered == size { prices.surveyed_motif } else { prices.surveyed_fragment }
     levels.push(Level { shift, bytes_each, pairs: Map() })
   }
 

@@ -10,5 +10,5 @@ test "a survey pays only for new motifs, and is refused partway through a sequen
   expect survey.motif_count() == 498
   longer = List.filled_by(10_000, at => u32(at))
   expect survey.count(longer, is_separator, false, edit tally, edit budget) fails TooLarge {}
-  expect survey.levels.sum(level => level.pairs.size) * bytes_per_pair < 100_000
+  expect survey.levels.sum(level => level.pairs.size) * prices.surveyed_fragment < 100_000
 }
