@@ -4,28 +4,12 @@
 
 import fragments { CountLimit, CountOutOfReach, Shuffler }
 import random
-
-pub type Kind = dna | doubled_dna | words | sessions | there_and_back
+import ./sequences { Kind, separator, sequence }
 
 type Usage {}
 
 Usage is Shown {
   fn text(self) -> Text { "usage: KIND SIZE LENGTH [circular] [count [no_limit]]" }
-}
-
-pub const separator = -1
-
-pub fn sequence(kind: Kind, size: Size, edit rng: random.Rng) -> List<Int> {
-  match kind {
-    :dna => List.filled_by(size, _ => rng.below(4))
-    :doubled_dna => List.filled_by(size / 2, _ => rng.below(4)).repeat(2)
-    // Zipf's law, with a vocabulary of a tenth of the size.
-    :words => List.filled_by(size, _ => F64(size / 10).pow(rng.float()).to_int_clamped(0, size))
-    :sessions =>
-      List.filled_by(size, _ => if rng.below(30) == 0 { separator } else { rng.below(6) })
-    // The worst case for a draw: once around a loop of distinct symbols, and then back again.
-    :there_and_back => List.filled_by(size, at => min(at, size - at) % (size / 2))
-  }
 }
 
 fn count_verdict(shuffler: Shuffler<Int>, limit: CountLimit?) -> Text {

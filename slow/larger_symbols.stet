@@ -2,7 +2,7 @@
 // take 4 GB. Build it with `stet build slow/larger_symbols.stet -o tmp/larger_symbols`, and run
 // that.
 
-import /test/large_symbols { check_memory }
+import /test/helpers/symbol_memory { check_memory }
 
 fn main() {
   check_memory("whole numbers", number => number)

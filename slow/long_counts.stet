@@ -1,7 +1,8 @@
 // Checks that the default limit still gives the counts that take up to about a minute. Build it
 // with `stet build slow/long_counts.stet -o tmp/long_counts`, and run that.
 
-import /test/count_limit { check_count, prepared }
+import /bench/sequences { prepared }
+import /test/helpers/checks { check_count }
 
 fn main() {
   check_count("100,000 words", prepared(:words, 100_000, 2).count(), 479_690, 179706472)

@@ -1,67 +1,42 @@
 // Checks which of the benchmark's sequences the default limit counts, and which it refuses. The
 // recorded counts and draws are those of the last version that had no limit.
 
-import big { Nat }
 import fragments { CountLimit, CountOutOfReach, Shuffler, default_count_limit }
 import random
-import /bench/main as bench { Kind, separator }
-
-const modulus = 1_000_000_007
-
-type Mismatch { what: Text }
-
-Mismatch is Shown {
-  fn text(self) -> Text { "{@what}" }
-}
-
-pub fn prepared(kind: Kind, size: Size, length: Int, circular: Bool = false) -> Shuffler<Int> {
-  var rng = random.new(1)
-  Shuffler<Int>.new(bench.sequence(kind, size, edit rng), length, [separator], circular)
-}
-
-pub fn check_count(name: Str, count: Nat, bits: Int, remainder: u64) {
-  division = count.div_rem(Nat.from_u64(modulus)) else panic("the modulus isn't 0")
-  if count.bit_length() != bits or division.remainder != Nat.from_u64(remainder) {
-    fail Mismatch { what: "{name}: the count has changed, and has {count.bit_length()} bits" }
-  }
-}
+import /bench/sequences { prepared, separator, sequence }
+import ./helpers/checks { Mismatch, check_count, check_refused, check_shuffle }
 
 // Each of these refusals takes up to 3 s. One that counted until its limit ran out would take 100.
-fn check_refused(name: Str, shuffler: Shuffler<Int>, limit: CountLimit = default_count_limit) {
-  start = Clock.monotonic()
-  _ = shuffler.count(limit) catch CountOutOfReach(_) {
-    if Clock.monotonic() - start < 40s { return }
-    fail Mismatch { what: "{name}: the refusal came late" }
-  }
-
-  fail Mismatch { what: "{name}: the count wasn't refused" }
+fn check_out_of_reach(name: Str, shuffler: Shuffler<Int>, limit: CountLimit = default_count_limit) {
+  check_refused(name, 40s, () => {
+    _ = shuffler.count(limit) catch CountOutOfReach(_) { return true }
+    false
+  })
 }
 
 fn check_draw_after_refusal(name: Str, shuffler: Shuffler<Int>, recorded: Int) {
-  check_refused(name, shuffler)
+  check_out_of_reach(name, shuffler)
   if shuffler.has_only_original() { fail Mismatch { what: "{name}: there's only the original" } }
 
-  var rng = random.new(2), checksum = 0
-  for symbol in shuffler.draw(edit rng) { checksum = (checksum * 5 + symbol) % modulus }
-  if checksum != recorded {
-    fail Mismatch { what: "{name}: the seed gave another shuffle" }
-  }
+  var rng = random.new(2)
+  check_shuffle(name, shuffler.draw(edit rng), recorded)
 }
 
 fn check_refusals() {
   check_draw_after_refusal("line", prepared(:dna, 1_000_000, 10), 29238044)
   check_draw_after_refusal("ring", prepared(:dna, 1_000_000, 10, circular: true), 235615576)
-  check_refused("words", prepared(:words, 1_000_000, 2))
-  check_refused("a plan that fills in", prepared(:dna, 1_000_000, 13))
-  check_refused("a plan that stays sparse", prepared(:there_and_back, 1_000_001, 2))
+  check_out_of_reach("words", prepared(:words, 1_000_000, 2))
+  check_out_of_reach("a plan that fills in", prepared(:dna, 1_000_000, 13))
+  check_out_of_reach("a plan that stays sparse", prepared(:there_and_back, 1_000_001, 2))
 
-  var rng = random.new(1), stretches = bench.sequence(:dna, 10_000, edit rng)
-  for _ in 1..1_000 {
-    stretches += [separator] + bench.sequence(:dna, 10_000, edit rng)
-  }
+  var rng = random.new(1), stretches = sequence(:dna, 10_000, edit rng)
+  for _ in 1..1_000 { stretches += [separator] + sequence(:dna, 10_000, edit rng) }
 
-  check_refused("1,000 stretches", Shuffler<Int>.new(stretches, 7, [separator]))
-  check_refused("1,000 in a ring", Shuffler<Int>.new(stretches, 7, [separator], circular: true))
+  check_out_of_reach("1,000 stretches", Shuffler<Int>.new(stretches, 7, [separator]))
+  check_out_of_reach(
+    "1,000 in a ring",
+    Shuffler<Int>.new(stretches, 7, [separator], circular: true),
+  )
 }
 
 fn check_counts() {
@@ -74,7 +49,7 @@ fn check_counts() {
 
 fn check_other_limits() {
   stretch = prepared(:dna, 10_000, 7)
-  check_refused("the lowest limit", stretch, limit: 0)
+  check_out_of_reach("the lowest limit", stretch, limit: 0)
   check_count("no limit", stretch.count(limit: none), 6_374, 652514635)
   check_count("the default limit", stretch.count(), 6_374, 652514635)
 

@@ -2,15 +2,10 @@
 
 import fragments { InvalidInput, Shuffler }
 import random
+import ./helpers/checks { Mismatch, check_shuffle }
 
 const size = 3_000_000
 const separator: u8 = 4
-
-type Mismatch { what: Text }
-
-Mismatch is Shown {
-  fn text(self) -> Text { "{@what}" }
-}
 
 // Counts the fragments of one length, each read as a number in base 5.
 fn tally(symbols: [u8], length: Size, circular: Bool) -> List<Int> {
@@ -22,12 +17,6 @@ fn tally(symbols: [u8], length: Size, circular: Bool) -> List<Int> {
   }
 
   counts
-}
-
-fn checksum(symbols: [u8]) -> Int {
-  var total = 0
-  for symbol in symbols { total = (total * 5 + symbol) % 1_000_000_007 }
-  total
 }
 
 // `recorded` is the checksum of the shuffle that the package's first version drew from this seed.
@@ -47,11 +36,7 @@ fn check(name: Str, symbols: [u8], length: Size, circular: Bool, recorded: Int) 
     }
   }
 
-  if checksum(shuffled) != recorded {
-    fail Mismatch {
-      what: "{name}: the seed gave another shuffle, with checksum {checksum(shuffled)}",
-    }
-  }
+  check_shuffle(name, shuffled.map(symbol => Int(symbol)), recorded)
 }
 
 fn check_verdict(name: Str, symbols: [Int], circular: Bool, expected: Bool) {

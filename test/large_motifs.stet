@@ -2,23 +2,11 @@
 
 import fragments { MotifReport, Shuffler, TestTooLarge }
 import random
-import /bench/main as bench { Kind, separator }
-
-type Mismatch { what: Text }
-
-Mismatch is Shown {
-  fn text(self) -> Text { "{@what}" }
-}
-
-fn million(kind: Kind) -> List<Int> {
-  var rng = random.new(1)
-  bench.sequence(kind, 1_000_000, edit rng)
-}
+import /bench/sequences { seeded, separator }
+import ./helpers/checks { Mismatch, check_refused, timed }
 
 // Each test takes about 5 s, and the rest is for a slow or busy machine.
-fn check_time(name: Str, start: MonotonicTime) {
-  if Clock.monotonic() - start > 60s { fail Mismatch { what: "{name}: it took over a minute" } }
-}
+const most_time = 60s
 
 fn counts_in(symbols: [Int], size: Size) -> Map<List<Int>, Int> {
   var counts = Map<List<Int>, Int>()
@@ -48,47 +36,42 @@ fn check_common(name: Str, report: MotifReport<Int>, symbols: [Int], size: Size,
   }
 }
 
-fn check_refused(name: Str, shuffler: Shuffler<Int>, size: Int, rounds: Int) {
+fn check_too_large(name: Str, shuffler: Shuffler<Int>, size: Int, rounds: Int) {
   var rng = random.new(2)
-  start = Clock.monotonic()
-  _ = shuffler.survey(size, rounds, edit rng) catch TestTooLarge(_) {
-    return check_time(name, start)
-  }
-
-  fail Mismatch { what: "{name}: the survey wasn't refused" }
+  check_refused(name, most_time, () => {
+    _ = shuffler.survey(size, rounds, edit rng) catch TestTooLarge(_) { return true }
+    false
+  })
 }
 
 fn check_dna() {
-  dna = million(:dna)
+  dna = seeded(:dna, 1_000_000)
   shuffler = Shuffler<Int>.new(dna, 2, [separator])
   var rng = random.new(2)
-  start = Clock.monotonic()
-  report = shuffler.survey(6, 99, edit rng)
-  check_time("dna", start)
+  report = timed("dna", most_time, () => shuffler.survey(6, 99, edit rng))
   check_rows("dna", report, 4_096, dna, 6)
 
   // Its counts would fit, but its motifs don't.
-  check_refused("long motifs", shuffler, size: 1_000, rounds: 19)
+  check_too_large("long motifs", shuffler, size: 1_000, rounds: 19)
 }
 
 fn check_words() {
-  words = million(:words)
+  words = seeded(:words, 1_000_000)
   shuffler = Shuffler<Int>.new(words, 2, [separator])
   triples = List.filled_by(1_000, at => copy words[997 * at..997 * at + 3])
   var rng = random.new(2)
-  start = Clock.monotonic()
-  report = shuffler.test_motifs(triples, 19, edit rng)
-  check_time("words", start)
+  report = timed("words", most_time, () => shuffler.test_motifs(triples, 19, edit rng))
   check_rows("words", report, 1_000, words, 3)
-  check_refused("a survey of words", shuffler, size: 3, rounds: 999)
+  check_too_large("a survey of words", shuffler, size: 3, rounds: 999)
 }
 
 fn check_common_words() {
-  words = million(:words)
+  words = seeded(:words, 1_000_000)
   var rng = random.new(2)
-  start = Clock.monotonic()
-  report = Shuffler<Int>.new(words, 2, [separator]).survey(3, 3, edit rng, least_count: 3)
-  check_time("common words", start)
+  report = timed("common words", most_time, () => {
+    Shuffler<Int>.new(words, 2, [separator]).survey(3, 3, edit rng, least_count: 3)
+  })
+
   check_common("common words", report, words, size: 3, least: 3)
 }
 

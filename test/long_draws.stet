@@ -2,12 +2,7 @@
 
 import fragments { Shuffler }
 import random
-
-type Mismatch { what: Text }
-
-Mismatch is Shown {
-  fn text(self) -> Text { "{@what}" }
-}
+import ./helpers/checks { Mismatch }
 
 // The numbers are random, so it mustn't give up. The recorded figures are those of the last version
 // that never did.
