@@ -1,7 +1,10 @@
 // What it means to keep a ring's fragments. This module is only for proofs.
 
 import ./ends
-import ./makeup { is_same, occurrences, with_before }
+import ./makeup { is_same, list_limit, occurrences, with_before }
+
+// A ring is unrolled into a line of up to twice its size, which has to fit in a List too.
+pub const ring_limit = list_limit / 2
 
 // Goes around twice, and counts the places in the second round where a fragment ends.
 pub spec fn ring_occurrences<T: Exact>(ring: [T], fragment: [T]) -> Int {
@@ -58,7 +61,7 @@ proof fn either_order(a: [u32], b: [u32], fragment: [u32]) {
 
 // Lines that have the same fragments still do when each is closed into a ring.
 pub proof fn closing(a: [u32], b: [u32], length: Int) {
-  require is_same(a, b, length), length >= 1, a.size < 1 << 48
+  require is_same(a, b, length), length >= 1, a.size < list_limit
   claim is_same_ring(a, b, length)
 
   if a.size > 0 {
@@ -95,7 +98,7 @@ pub proof fn repeating(lap: [u32], laps: Int, head: [u32], fragment: [u32]) {
 
 // A fragment that goes all the way around settles a ring.
 pub proof fn one_round(ring: [u32], length: Int) {
-  require ring.size <= length, ring.size < 1 << 47
+  require ring.size <= length, ring.size < ring_limit
   claim is_unique_ring(ring, length)
 
   prove every other: List<u32> {
@@ -109,7 +112,7 @@ pub proof fn one_round(ring: [u32], length: Int) {
 pub proof fn cutting(ring: [u32], length: Int, cut: Int) {
   spec unrolled = ring + ring[..length - 1]
 
-  require 1 <= length <= ring.size < 1 << 47, 0 <= cut < ring.size
+  require 1 <= length <= ring.size < ring_limit, 0 <= cut < ring.size
   require makeup.is_unique(unrolled[cut + 1..ring.size] + unrolled[..cut + length - 1], length)
 
   claim is_unique_ring(ring, length)
@@ -135,7 +138,7 @@ spec fn alignment(other: [u32], ring: [u32], length: Int) -> Int {
 }
 
 proof fn aligning(other: [u32], ring: [u32], length: Int) {
-  require 1 <= length <= ring.size < 1 << 47, is_same_ring(other, ring, length)
+  require 1 <= length <= ring.size < ring_limit, is_same_ring(other, ring, length)
 
   spec turn = alignment(other, ring, length)
   claim 0 <= turn < ring.size and turned(other, turn)[..length] == ring[..length]

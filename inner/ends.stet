@@ -1,12 +1,12 @@
 // The counts of a sequence's fragments force its first and last `length - 1` symbols. This module
 // is only for proofs.
 
-import ./makeup { can_replace, ends_in, is_same, occurrences }
+import ./makeup { can_replace, ends_in, is_same, list_limit, occurrences }
 
 const all_symbols = 1 << 32
 
 pub proof fn same_ends(a: [u32], b: [u32], length: Int) {
-  require is_same(a, b, length), 1 <= length <= a.size + 1, a.size < 1 << 48
+  require is_same(a, b, length), 1 <= length <= a.size + 1, a.size < list_limit
   claim can_replace(a, b, length)
 
   if length > 1 {
@@ -37,7 +37,7 @@ spec fn followed(symbols: [u32], word: [u32], limit: Int) -> Int {
 }
 
 proof fn same_extensions(a: [u32], b: [u32], length: Int, word: [u32], limit: Int) {
-  require is_same(a, b, length), word.size < length, word.size < 1 << 48
+  require is_same(a, b, length), word.size < length, word.size < list_limit
   claim preceded(a, word, limit) == preceded(b, word, limit)
   claim followed(a, word, limit) == followed(b, word, limit)
   decreases limit

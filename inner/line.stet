@@ -6,7 +6,7 @@
 import big { Nat }
 import ./count_budget { CountBudget }
 import ./labels
-import ./makeup
+import ./makeup { list_limit }
 import ./motif_prices as prices
 import ./overlaps { Overlaps }
 import ./products
@@ -31,7 +31,7 @@ type Stretch { start: Size, end: Size, routes: Routes }
 // `is_separator` has an item for each symbol of the alphabet.
 pub fn Line.new(take symbols: List<u32>, length: Int, is_separator: [Bool]) -> Line {
   require length >= 1
-  proved require symbols.size < 1 << 48
+  proved require symbols.size < list_limit
   claim result.has_several()
     == not is_settled(result.original, length, result.fixed, result.original.size)
   claim result.original == old symbols and result.length == length
@@ -65,7 +65,7 @@ pub fn Line.new(take symbols: List<u32>, length: Int, is_separator: [Bool]) -> L
 // Returns none if a stretch has no other shuffle.
 fn graph_of(stretch: [u32], length: Int) -> Overlaps? {
   require length >= 1
-  proved require stretch.size < 1 << 48
+  proved require stretch.size < list_limit
   claim (result is none) == makeup.is_unique(stretch, length)
   claim if result is some(overlaps) { overlaps.describes(stretch, length) }
 

@@ -1,5 +1,10 @@
 // What it means to keep a sequence's fragments. This module is only for proofs.
 
+// A sequence in a proof can have any size, but a List has room for only this many items. A claim
+// about every List, or every Size, says nothing past that, so the lemmas that use one need the
+// sequence to fit. It's no limit on a caller, since `fragments.max_symbols` is far lower.
+pub const list_limit = 1 << 48
+
 // Counts the places where a fragment ends, including those that overlap.
 pub spec fn occurrences<T: Exact>(symbols: [T], fragment: [T]) -> Int {
   claim result >= 0
@@ -65,7 +70,7 @@ pub spec fn place_of(symbols: [u32], fragment: [u32]) -> Int {
 // A fragment of one sequence is somewhere in each of its shuffles.
 pub proof fn finding(a: [u32], b: [u32], at: Int, length: Int) {
   require is_same(a, b, length) or is_same(b, a, length),
-    1 <= length < 1 << 48,
+    1 <= length < list_limit,
     0 <= at <= a.size - length
 
   spec found = place_of(b, a[at..at + length])

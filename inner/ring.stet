@@ -6,7 +6,7 @@
 // rings have the same number of tickets.
 
 import big { Nat }
-import ./around { is_same_ring, is_unique_ring }
+import ./around { is_same_ring, is_unique_ring, ring_limit }
 import ./count_budget { CountBudget }
 import ./labels { Labels }
 import ./lottery
@@ -29,7 +29,7 @@ pub type Ring {
 // Returns none if the original is the only ring with its fragments.
 pub fn Ring.new(symbols: [u32], length: Int) -> Ring? {
   require length >= 1
-  proved require symbols.size < 1 << 47
+  proved require symbols.size < ring_limit
   claim if result is none { is_unique_ring(symbols, length) }
   claim if result is some(ring) { ring.original == symbols and ring.length == length }
 
@@ -42,7 +42,7 @@ pub fn Ring.new(symbols: [u32], length: Int) -> Ring? {
 // Returns none if there's no other ring.
 fn graph_of(symbols: [u32], length: Int) -> Overlaps? {
   require length >= 1
-  proved require symbols.size < 1 << 47
+  proved require symbols.size < ring_limit
   claim match result {
     some(overlaps) => overlaps.describes_ring(symbols, length)
     none => is_unique_ring(symbols, length)

@@ -131,7 +131,7 @@ proof fn spelling_line<T: Owned>(
 
 // A line has another shuffle exactly when one of its stretches does.
 pub proof fn one_more_part(original: [u32], length: Int, fixed: [Bool], start: Int, end: Int) {
-  require length >= 1, 0 <= start <= end <= original.size < 1 << 48, fixed.size == original.size
+  require length >= 1, 0 <= start <= end <= original.size < list_limit, fixed.size == original.size
   require is_break(fixed, start - 1), is_break(fixed, end), every at in start..end { not fixed[at] }
 
   spec stretch = original[start..end]

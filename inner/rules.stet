@@ -2,7 +2,7 @@
 // calls its code. `fixed` says which positions of the original hold a separator.
 
 import ./around { is_same_ring, turned }
-import ./makeup { is_same }
+import ./makeup { is_same, list_limit }
 
 part rule_proofs
 
@@ -36,7 +36,7 @@ pub spec fn Request.is_original(self, other: [T]) -> Bool {
 }
 
 pub spec fn Request.is_valid(self) -> Bool {
-  @length >= 1 and @fixed.size == @symbols.size < 1 << 48
+  @length >= 1 and @fixed.size == @symbols.size < list_limit
 }
 
 // The sequence is a ring that no separator pins in place.

@@ -3,7 +3,7 @@
 part of swaps
 
 import ./ends
-import ./makeup { finding, is_same, occurrences, place_of, with_before }
+import ./makeup { finding, is_same, list_limit, occurrences, place_of, with_before }
 
 spec fn are_visits(visits: [Visits], nodes: [u32]) -> Bool {
   every at, node in nodes {
@@ -77,7 +77,7 @@ proof fn prepending(symbols: [u32], start: Int, end: Int, rest: [u32], overlap: 
 // Without a swap, there's no other shuffle.
 
 proof fn no_other(symbols: [u32], overlap: Int) {
-  require 0 <= overlap <= symbols.size < 1 << 48, has_no_swap(symbols, overlap)
+  require 0 <= overlap <= symbols.size < list_limit, has_no_swap(symbols, overlap)
   claim makeup.is_unique(symbols, overlap + 1)
 
   prove every other: List<u32> {
@@ -88,7 +88,7 @@ proof fn no_other(symbols: [u32], overlap: Int) {
 }
 
 proof fn only_shuffle(other: [u32], symbols: [u32], overlap: Int) {
-  require 0 <= overlap <= symbols.size < 1 << 48
+  require 0 <= overlap <= symbols.size < list_limit
   require is_same(other, symbols, overlap + 1), has_no_swap(symbols, overlap)
   claim other == symbols
   decreases symbols.size
@@ -103,7 +103,7 @@ proof fn only_shuffle(other: [u32], symbols: [u32], overlap: Int) {
 }
 
 proof fn no_swap_in_rest(symbols: [u32], overlap: Int) {
-  require 0 < symbols.size < 1 << 48, has_no_swap(symbols, overlap)
+  require 0 < symbols.size < list_limit, has_no_swap(symbols, overlap)
   claim has_no_swap(symbols[1..], overlap)
 
   prove every swap: Swap { not swap.fits(symbols[1..], overlap) } by {
@@ -119,7 +119,7 @@ proof fn no_swap_in_rest(symbols: [u32], overlap: Int) {
 // If a shuffle began with the step that the original takes at `second`, it would be trapped in what
 // comes after that, and could never take the original's first step.
 proof fn same_first_step(other: [u32], symbols: [u32], overlap: Int) {
-  require 0 <= overlap < symbols.size < 1 << 48, is_same(other, symbols, overlap + 1)
+  require 0 <= overlap < symbols.size < list_limit, is_same(other, symbols, overlap + 1)
   require other[..overlap] == symbols[..overlap], has_no_swap(symbols, overlap)
   claim other[overlap] == symbols[overlap]
 
@@ -149,7 +149,9 @@ spec fn comes_after(symbols: [u32], at: Int, word: [u32]) -> Bool {
 }
 
 proof fn trapped(other: [u32], symbols: [u32], overlap: Int, second: Int, step: Int) {
-  require is_fork(symbols, overlap, second), has_no_swap(symbols, overlap), symbols.size < 1 << 48
+  require is_fork(symbols, overlap, second),
+    has_no_swap(symbols, overlap),
+    symbols.size < list_limit
   require is_same(other, symbols, overlap + 1), 1 <= step <= other.size - overlap
   require other[1..1 + overlap] == symbols[second + 1..second + 1 + overlap]
   claim comes_after(symbols, second, other[step..step + overlap])
@@ -165,7 +167,9 @@ proof fn trapped(other: [u32], symbols: [u32], overlap: Int, second: Int, step: 
 }
 
 proof fn no_way_back(symbols: [u32], overlap: Int, second: Int, at: Int) {
-  require is_fork(symbols, overlap, second), has_no_swap(symbols, overlap), symbols.size < 1 << 48
+  require is_fork(symbols, overlap, second),
+    has_no_swap(symbols, overlap),
+    symbols.size < list_limit
   require 0 <= at <= symbols.size - overlap, comes_after(symbols, second, symbols[at..at + overlap])
   claim at > second
 

@@ -23,7 +23,7 @@ spec fn has_no_swap(symbols: [u32], overlap: Int) -> Bool {
 // Returns true if the line has another shuffle. `nodes` labels its fragments of `length - 1`
 // symbols.
 pub fn has_other(symbols: [u32], nodes: Labels, length: Size) -> Bool {
-  proved require 1 <= length <= symbols.size + 1, symbols.size < 1 << 48
+  proved require 1 <= length <= symbols.size + 1, symbols.size < list_limit
   proved require labels.are_exact(nodes.at, symbols, length - 1)
   claim result == not makeup.is_unique(symbols, length)
 
