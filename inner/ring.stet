@@ -14,17 +14,20 @@ import ./overlaps { Edge, Overlaps }
 import ./routes { Routes, ring_of }
 import ./swaps
 
-// `lap_counts` has the numbers of equal laps that a shuffle could be made of, starting with 1.
-// `weights` has their odds, and is empty if there's only the one.
 pub type Ring {
   pub readonly original: List<u32>,
   pub readonly length: ProofOnly<Int>,
   routes: Routes,
-  lap_counts: List<Int>,
-  weights: List<Nat>,
+  laps: Laps,
 }
   claim @routes.overlaps.describes_ring(@original, @length)
-  claim every laps in @lap_counts { @routes.overlaps.divides_into(laps) }
+  claim @laps.fit(@routes.overlaps)
+
+// The numbers of equal laps that a shuffle could be made of, starting with 1, and their odds.
+//
+// Most rings can only be one lap. Its weight is a huge number that only a count needs, so it isn't
+// worked out before then. Nor does a draw hold a lottery, which would take a random number.
+type Laps = only_one | several(counts: List<Int>, weights: List<Nat>)
 
 // Returns none if the original is the only ring with its fragments.
 pub fn Ring.new(symbols: [u32], length: Int) -> Ring? {
@@ -34,9 +37,8 @@ pub fn Ring.new(symbols: [u32], length: Int) -> Ring? {
   claim if result is some(ring) { ring.original == symbols and ring.length == length }
 
   routes = Routes.through(try graph_of(symbols, length))
-  lap_counts = lap_counts_of(routes.overlaps)
-  weights = if lap_counts.size == 1 { [] } else { lap_counts.map(laps => weight(routes, laps)) }
-  Ring { original: symbols, length: proof_only(length), routes, lap_counts, weights }
+  laps = Laps.of(routes)
+  Ring { original: symbols, length: proof_only(length), routes, laps }
 }
 
 // Returns none if there's no other ring.
@@ -93,6 +95,28 @@ fn cut_open(unrolled: [u32], nodes: Labels, length: Size, cut: Size) -> (List<u3
   (line, Labels { at, count: nodes.count })
 }
 
+fn Laps.of(routes: Routes) -> Laps {
+  claim result.fit(routes.overlaps)
+
+  counts = lap_counts_of(routes.overlaps)
+  if counts.size == 1 { return :only_one }
+  :several(counts, counts.map(laps => weight(routes, laps)))
+}
+
+fn Laps.total_weight(self, routes: Routes) -> Nat {
+  :several(_, weights) = self else return weight(routes, 1)
+  var total = Nat.zero()
+  for part in weights { total = total.add(part) }
+  total
+}
+
+fn Laps.draw<E>(self, below: fn(Int) -> Int fails E) -> Int fails E {
+  match self {
+    :only_one => 1
+    :several(counts, weights) => counts[lottery.draw(weights, below)]
+  }
+}
+
 fn lap_counts_of(overlaps: Overlaps) -> List<Int> {
   claim every laps in result { overlaps.divides_into(laps) }
 
@@ -126,8 +150,7 @@ fn totient(number: Int) -> Int {
 
 pub fn Ring.count(self, edit budget: CountBudget) -> Nat {
   var share = @routes.tree_chance(@routes.trees(edit budget))
-  var tickets = if @weights.is_empty() { weight(@routes, 1) } else { Nat.zero() }
-  for part in @weights { tickets = tickets.add(part) }
+  tickets = @laps.total_weight(@routes)
 
   // Each ring has a ticket for every time that it passes the end node.
   overlaps = @routes.overlaps
@@ -141,7 +164,7 @@ pub fn Ring.draw_bytes(self) -> Int { @routes.draw_bytes() }
 pub fn Ring.draw<E>(self, below: fn(Int) -> Int fails E) -> List<u32> fails E {
   claim if succeeds { is_same_ring(result, @original, @length) }
 
-  laps = if @weights.is_empty() { 1 } else { @lap_counts[lottery.draw(@weights, below)] }
+  laps = @laps.draw(below)
   lap = @routes.draw(laps, below)
   var drawn = lap.repeat(laps)
   turn = below(lap.size)
@@ -151,6 +174,13 @@ pub fn Ring.draw<E>(self, below: fn(Int) -> Int fails E) -> List<u32> fails E {
 }
 
 // The rest is for proofs.
+
+spec fn Laps.fit(self, overlaps: Overlaps) -> Bool {
+  match self {
+    :only_one => true
+    :several(counts, _) => every laps in counts { overlaps.divides_into(laps) }
+  }
+}
 
 // Where a position of the line was in the ring.
 spec fn before_cut(at: Int, cut: Int, size: Int) -> Int {
