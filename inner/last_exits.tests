@@ -1,10 +1,11 @@
 import fragments { max_symbols }
 import random
 import /tests/chances
+import /tests/graphs
 import /tests/stubs { Numbers }
 
 fn targets(symbols: [u32], node: Size) -> List<u32> {
-  overlaps = Overlaps.of_line(symbols, 2)
+  overlaps = graphs.of_line(symbols, 2)
   LastExits.of(overlaps).candidates(overlaps, node).map(edge => edge.target)
 }
 
@@ -17,7 +18,7 @@ test "an edge can't be last if it forces a return" {
 
 test "a tree is as likely as the product of its edges' copies" {
   // 1 leads to the end, 0, once, and to 2 twice. 2 leads to the end twice, and to 1 once.
-  overlaps = Overlaps.of_line([0, 1, 2, 1, 0, 2, 0, 1, 2, 0], 2)
+  overlaps = graphs.of_line([0, 1, 2, 1, 0, 2, 0, 1, 2, 0], 2)
   last_exits = LastExits.of(overlaps)
   var rng = random.new(1), seen = Map<List<u32>, Int>()
   for _ in 0..7_000 {
@@ -36,7 +37,7 @@ test "an edge with many copies is last exactly that much more often" {
   // 1 leads to the end, 0, directly or by way of 2.
   (direct, indirect) = each((1, 5), (7, 20), (300, 70_000))
   (short, long): (List<u32>, List<u32>) = ([0, 1], [0, 1, 2])
-  overlaps = Overlaps.of_line(short.repeat(direct) + long.repeat(indirect) + [0], 2)
+  overlaps = graphs.of_line(short.repeat(direct) + long.repeat(indirect) + [0], 2)
   last_exits = LastExits.of(overlaps)
   found = chances.of((edit tape) => {
     tree = last_exits.draw(overlaps, n => tape.below(n))
@@ -77,8 +78,8 @@ test "random numbers give up with a chance below 1 in 2^100, in a line or a ring
   var rng = random.new(seed)
   (kinds, length) = (rng.between(2, 8), rng.between(2, 3))
   symbols = List.filled_by(rng.between(3, 24), _ => u32(rng.below(kinds)))
-  expect seldom_gives_up(Overlaps.of_line(symbols, length))
-  expect seldom_gives_up(Overlaps.of_line(symbols + symbols[..length - 1].list(), length).at_hub())
+  expect seldom_gives_up(graphs.of_line(symbols, length))
+  expect seldom_gives_up(graphs.of_line(symbols + symbols[..length - 1].list(), length).at_hub())
 }
 
 test "they do so too in the shapes whose walks are longest" {
@@ -87,12 +88,12 @@ test "they do so too in the shapes whose walks are longest" {
   out = List.filled_by(size, at => u32(at))
   lingering = out[size / 2..size / 2 + 2].repeat(stay)
   symbols = out[..size / 2].list() + lingering + out[size / 2..].list() + [0] + out.reversed()
-  expect seldom_gives_up(Overlaps.of_line(symbols, 2))
+  expect seldom_gives_up(graphs.of_line(symbols, 2))
 }
 
 test "a walk gets every step of every try" {
   // 1 and 2 lead to each other for a ticket of 0, and to the end, 0, for a ticket of 1.
-  overlaps = Overlaps.of_line([0, 1, 2, 1, 0, 2, 0], 2)
+  overlaps = graphs.of_line([0, 1, 2, 1, 0, 2, 0], 2)
   last_exits = LastExits.of(overlaps)
   steps = luck.tries * last_exits.steps_per_try
   var numbers = Numbers { answers: :lowest, odd_one: (steps, :highest) }

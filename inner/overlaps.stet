@@ -19,14 +19,7 @@ pub data Overlaps {
   origin: ProofOnly<Origin>,
 }
 
-pub fn Overlaps.of_line(symbols: [u32], length: Size) -> Overlaps {
-  require 1 <= length <= symbols.size
-  claim result.describes(symbols, length)
-
-  Overlaps.of_nodes(symbols, labels.of_fragments(symbols, length - 1), length)
-}
-
-// The same, for a caller that has already labeled the fragments of `length - 1` symbols.
+// Makes a line's graph. `nodes` labels its fragments of `length - 1` symbols.
 pub fn Overlaps.of_nodes(symbols: [u32], nodes: Labels, length: Size) -> Overlaps {
   require 1 <= length <= symbols.size
   proved require labels.are_exact(nodes.at, symbols, length - 1)

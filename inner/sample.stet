@@ -68,7 +68,6 @@ pub fn Sample.figures(self, motif_count: Size) -> Figures {
 // alarms.
 pub fn Figures.leave_out_rare(edit self, least_count: Int) {
   claim @ranking == (old @ranking).filter(motif => @summaries[motif].observed >= least_count)
-  claim if least_count == 0 { @ranking == old @ranking }
   claim identical(self, Figures { ..old self, ranking: @ranking })
 
   @ranking.retain(motif => @summaries[motif].observed >= least_count)

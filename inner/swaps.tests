@@ -1,7 +1,7 @@
 import big { Nat }
 import random
+import /tests/graphs
 import ./count_budget { CountBudget }
-import ./overlaps { Overlaps }
 import ./routes { Routes }
 
 fn swap_in(symbols: [u32], length: Size) -> Swap? {
@@ -22,7 +22,7 @@ test "a line has a swap exactly when its graph has more than one route" (seed: u
   symbols = List.filled_by(rng.between(12, 80), _ => u32(rng.below(3)))
   var unlimited = CountBudget.new(none)
   for length in 1..=10 {
-    routes = Routes.through(Overlaps.of_line(symbols, length))
+    routes = Routes.through(graphs.of_line(symbols, length))
     count = routes.count(routes.trees(edit unlimited))
     expect (swap_in(symbols, length) is none) == (count == Nat.from_u64(1))
   }

@@ -1,8 +1,9 @@
+import /tests/graphs
 import ./count_budget { OutOfReach }
 
 // Counts the trees of a sequence at length 2, with no steps to spend.
 fn count_within(symbols: [u32], bytes: Size) -> Nat {
-  overlaps = Overlaps.of_line(symbols, 2)
+  overlaps = graphs.of_line(symbols, 2)
   var budget = CountBudget.new(0, bytes)
   Trees.of(overlaps, LastExits.of(overlaps), edit budget).count()
 }
