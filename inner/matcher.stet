@@ -70,6 +70,8 @@ fn Matcher.child(edit self, parent: u32, symbol: u32, edit budget: MotifBudget) 
 
 // Makes a node a whole motif, if it isn't one yet, and returns its number.
 fn Matcher.mark(edit self, node: u32) -> u32 {
+  // A node starts with its fallback's motif, which is a shorter one that it only ends in. So it has
+  // been marked already just if its motif is no longer that one.
   ending = @nodes[@nodes[node].fallback].motif
   if @nodes[node].motif is some(own) and own != ending { return own }
   number = u32(@endings.size)
