@@ -1,5 +1,5 @@
-// Checks that the default limit still gives the counts that take up to about a minute. Build it
-// with `stet build slow/long_counts.stet -o tmp/long_counts`, and run that.
+// Checks that the default limit still gives two slow counts. The second takes 110 s in README.md's
+// table. Build it with `stet build slow/long_counts.stet -o tmp/long_counts`, and run that.
 
 import /bench/sequences { prepared }
 import /test/helpers/checks { check_count }
