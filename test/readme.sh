@@ -1,6 +1,6 @@
 #!/bin/sh
-# Builds examples from README.md in a project that has added this package, as a user would, and
-# checks what they print.
+# Builds every example in README.md in a project that has added this package, as a user would, and
+# checks that each prints the block of text that follows it.
 set -eu
 
 package=$PWD
@@ -10,32 +10,21 @@ cd "$project"
 stet new . tool empty
 stet add "$package" local/fragments
 
-# Runs the example that holds the text $1, and expects it to print $2. None takes over a few
-# seconds, and the rest of the time limit is for a slow or busy machine.
-check() {
-  awk -v wanted="$1" '
-    /^```/ { if (index(code, wanted)) printf "%s", code; code = ""; inside = !inside; next }
-    inside { code = code $0 "\n" }
-  ' "$package/README.md" > src/main.stet
+# An example that starts on line N goes in shown/N.code, and what it prints in shown/N.text.
+mkdir shown
+awk '
+  /^```stet$/ { start = NR; file = "shown/" start ".code"; next }
+  /^```text$/ { file = "shown/" start ".text"; next }
+  /^```/ && !file { print "README.md:" NR ": this block is neither stet nor text."; exit 1 }
+  /^```/ { file = ""; next }
+  file { print > file }
+' "$package/README.md"
 
-  if [ ! -s src/main.stet ]; then
-    printf 'README.md has no example with "%s".\n' "$1"
-    exit 1
-  fi
-
+# None takes over a few seconds, and the rest of the time limit is for a slow or busy machine.
+for code in shown/*.code; do
+  echo "The example at README.md:$(basename "$code" .code)"
+  cp "$code" src/main.stet
   stet build src/main.stet -o example
-  printed=$(timeout 60 ./example)
-  if [ "$printed" != "$2" ]; then
-    printf 'The example with "%s" printed:\n%s\n' "$1" "$printed"
-    exit 1
-  fi
-}
-
-check "type Allowance" "abcabacbc
-no draw
-no survey"
-
-# Each accent is a Char of its own, U+0301 or U+0300, after its letter.
-e=$(printf 'e\314\201')
-a=$(printf 'a\314\200')
-check "unicode.graphemes" "$a$e $e$a"
+  timeout 60 ./example > printed
+  diff "${code%.code}.text" printed
+done

@@ -96,12 +96,6 @@ test "a refusal says what can still be done" {
       + "limit can be raised"
 }
 
-test "README.md's example has 4 shuffles and 2 rings" {
-  log: List<Text> = ["home", "cart", "home", "help", "home", ".", "cart", "cart", "pay", "cart"]
-  expect "{Shuffler<Text>.new(log, 2, separators: ["."]).count()}" == "4"
-  expect "{Shuffler<u8>.new("aabb", 1, circular: true).count()}" == "2"
-}
-
 // The prices were fitted to measured times. A change to them moves the line for every caller.
 test "the least limit for a count is the recorded one" {
   expect least_limit(Shuffler<Int>.new(dna(1), 6)) == 7_685_880
