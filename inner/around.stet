@@ -143,6 +143,7 @@ proof fn aligning(other: [u32], ring: [u32], length: Int) {
   spec turn = alignment(other, ring, length)
   claim 0 <= turn < ring.size and turned(other, turn)[..length] == ring[..length]
 
+  // The fragment occurs around the ring, so it occurs around the other too.
   spec fragment = ring[..length]
   unrolling(ring, ring[..length - 1], fragment)
   unrolling(other, other[..length - 1], fragment)

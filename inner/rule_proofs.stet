@@ -238,6 +238,7 @@ pub proof fn nothing_crosses<T: Owned>(
   require request.is_valid(), request.allows(other), request.encloses(start, end)
   claim other[start..end].count_of(symbol) == request.symbols[start..end].count_of(symbol)
 
+  // The part still lies between two breaks once a ring is turned into a line.
   spec turn = request.turn()
   spec fixed = turned(request.fixed, turn)
   prove is_break(fixed, start - turn - 1) and is_break(fixed, end - turn)
